@@ -1,0 +1,3 @@
+// Stamps on a Coconut: a puzzle about making exact postage.
+
+fn main() { Console.print("Stamps on a Coconut") }
