@@ -1,0 +1,128 @@
+// The counter: a row of coconuts, and where each stamp is. Coconuts, patches and stamps are named
+// by their positions in their lists.
+import ./postage { Cents, Coconut, Rates, Stamp }
+
+pub data Spot { coconut: Size, patch: Size }
+
+// A stamp has just one spot, so it can't be used twice. With none, it's in the drawer.
+pub data Piece { stamp: Stamp, spot: Spot? }
+
+pub fn Piece.holder(self) -> Size? { @spot?.coconut }
+
+pub type Board {
+  pub readonly rates: Rates,
+  pub readonly coconuts: List<Coconut>,
+  pub readonly pieces: List<Piece>,
+}
+  // A stamp that's out of the drawer is on a real patch.
+  claim every piece in @pieces {
+    if piece.spot is some(spot) {
+      spot.coconut < @coconuts.size and spot.patch < @coconuts[spot.coconut].patches.size
+    }
+  }
+  // No patch holds more than it has room for.
+  claim every coconut in 0..@coconuts.size {
+    every patch in 0..@coconuts[coconut].patches.size {
+      covered(@pieces, coconut, patch) <= @coconuts[coconut].patches[patch]
+    }
+  }
+
+spec fn covered(pieces: [Piece], coconut: Int, patch: Int) -> Int {
+  pieces.sum(piece => {
+    if piece.spot is some(spot) and spot.coconut == coconut and spot.patch == patch {
+      piece.stamp.size
+    } else {
+      0
+    }
+  })
+}
+
+// Whether two boards differ only in where the stamps are.
+pub spec fn is_same_puzzle(a: Board, b: Board) -> Bool {
+  a.rates == b.rates
+    and a.coconuts == b.coconuts
+    and a.pieces.size == b.pieces.size
+    and every i in 0..a.pieces.size { a.pieces[i].stamp == b.pieces[i].stamp }
+}
+
+// The stamps that are on a coconut, for claims.
+pub spec fn stuck_on(board: Board, coconut: Int) -> [Piece] {
+  board.pieces.filter(piece => piece.spot is some(spot) and spot.coconut == coconut)
+}
+
+pub fn Board.new(rates: Rates, coconuts: [Coconut], stamps: [Stamp]) -> Board {
+  claim result.rates == rates and result.coconuts == coconuts
+  claim result.pieces == stamps.map(stamp => Piece { stamp, spot: none })
+
+  Board { rates, coconuts, pieces: stamps.map(stamp => Piece { stamp, spot: none }) }
+}
+
+// What the stamps on a coconut add up to.
+pub fn Board.paid(self, coconut: Size) -> Int {
+  @pieces.sum(piece => if piece.holder() == coconut { piece.stamp.value } else { 0 })
+}
+
+// What a coconut weighs with its stamps on.
+pub fn Board.weight(self, coconut: Size) -> Int {
+  require coconut < @coconuts.size
+
+  @coconuts[coconut].grams
+    + @pieces.sum(piece => if piece.holder() == coconut { piece.stamp.grams } else { 0 })
+}
+
+pub fn Board.owed(self, coconut: Size) -> Cents {
+  require coconut < @coconuts.size
+
+  @rates.price(@weight(coconut))
+}
+
+pub fn Board.is_accepted(self, coconut: Size) -> Bool {
+  require coconut < @coconuts.size
+  spec stuck = stuck_on(self, coconut)
+  spec grams = @coconuts[coconut].grams + stuck.sum(piece => piece.stamp.grams)
+  claim result == (stuck.sum(piece => piece.stamp.value) == @rates.price(grams))
+
+  // Nothing travels for free.
+  claim if result { stuck.size > 0 }
+
+  @paid(coconut) == @owed(coconut)
+}
+
+pub fn Board.is_finished(self) -> Bool {
+  claim result == every coconut in 0..@coconuts.size { @is_accepted(coconut) }
+
+  for coconut in 0..@coconuts.size {
+    if not @is_accepted(coconut) { return false }
+  }
+
+  true
+}
+
+// How much of a patch is still bare.
+pub fn Board.room(self, spot: Spot) -> Int {
+  require spot.coconut < @coconuts.size and spot.patch < @coconuts[spot.coconut].patches.size
+
+  @coconuts[spot.coconut].patches[spot.patch]
+    - @pieces.sum(piece => if piece.spot == spot { piece.stamp.size } else { 0 })
+}
+
+// Moves a stamp to a spot, if there's room for it there.
+fn Board.place(edit self, stamp: Size, spot: Spot) -> Bool {
+  require stamp < @pieces.size
+  require spot.coconut < @coconuts.size and spot.patch < @coconuts[spot.coconut].patches.size
+
+  if @room(spot) < @pieces[stamp].stamp.size { return false }
+  @pieces[stamp].spot = spot
+  true
+}
+
+// Puts these stamps back in the drawer.
+pub fn Board.peel(edit self, stamps: [Size]) {
+  require stamps.all(stamp => stamp < @pieces.size)
+  claim is_same_puzzle(self, old self)
+  claim every i in 0..@pieces.size {
+    @pieces[i].spot == if stamps.has(i) { none } else { (old self).pieces[i].spot }
+  }
+
+  for stamp in stamps { @pieces[stamp].spot = none }
+}
