@@ -116,6 +116,62 @@ fn Board.place(edit self, stamp: Size, spot: Spot) -> Bool {
   true
 }
 
+// Tries each patch for each waiting stamp, without moving any others, until they're all on.
+fn Board.arranged(self, coconut: Size, waiting: [Size]) -> Board? {
+  require coconut < @coconuts.size and waiting.all(stamp => stamp < @pieces.size)
+  claim if result is some(after) {
+    is_same_puzzle(after, self) and every i in 0..@pieces.size {
+      after.pieces[i].holder() == if waiting.has(i) { coconut } else { @pieces[i].holder() }
+    }
+  }
+
+  stamp = waiting.first() else return self
+  for patch in 0..@coconuts[coconut].patches.size {
+    var trial = copy self
+    if trial.place(stamp, Spot { coconut, patch }) {
+      if trial.arranged(coconut, waiting[1..]) is some(after) { return after }
+    }
+  }
+
+  none
+}
+
+// The positions of all the stamps.
+pub fn Board.stamps(self) -> List<Size> {
+  claim result.size == @pieces.size and every i in 0..result.size { result[i] == i }
+
+  List.filled_by(@pieces.size, i => Size(i))
+}
+
+pub fn Board.stamps_on(self, coconut: Size) -> List<Size> {
+  @stamps().filter(stamp => @pieces[stamp].holder() == coconut)
+}
+
+// Sticks all of these stamps on a coconut, from wherever they are, or returns false if they can't
+// fit. The stamps that it already has are shifted to other patches only if that's needed.
+pub fn Board.stick(edit self, coconut: Size, stamps: [Size]) -> Bool {
+  require coconut < @coconuts.size and stamps.all(stamp => stamp < @pieces.size)
+  claim is_same_puzzle(self, old self)
+  claim if not result { identical(self, old self) }
+  claim if result {
+    every i in 0..@pieces.size {
+      @pieces[i].holder() == if stamps.has(i) { coconut } else { (old self).pieces[i].holder() }
+    }
+  }
+
+  arriving = @stamps().filter(stamp => stamps.has(stamp) and @pieces[stamp].holder() != coconut)
+  if @arranged(coconut, arriving) is some(after) {
+    self = after
+    return true
+  }
+
+  load = @stamps_on(coconut) + arriving
+  var bare = copy self
+  bare.peel(load)
+  self = bare.arranged(coconut, load) else return false
+  true
+}
+
 // Puts these stamps back in the drawer.
 pub fn Board.peel(edit self, stamps: [Size]) {
   require stamps.all(stamp => stamp < @pieces.size)
@@ -125,4 +181,22 @@ pub fn Board.peel(edit self, stamps: [Size]) {
   }
 
   for stamp in stamps { @pieces[stamp].spot = none }
+}
+
+// The coconuts' postage and the drawer always add up to what the stamps are worth, so no stamp pays
+// twice and none goes missing.
+pub proof fn every_stamp_counts_once(board: Board) {
+  spec in_drawer = board.pieces.sum(piece => if piece.spot is none { piece.stamp.value } else { 0 })
+  claim postage_on_first(board, board.coconuts.size) + in_drawer
+    == board.pieces.sum(piece => piece.stamp.value)
+}
+
+// What's on the first `count` coconuts, added up one coconut at a time.
+spec fn postage_on_first(board: Board, count: Int) -> Int {
+  claim result == board.pieces.sum(piece => {
+    if piece.spot is some(spot) and spot.coconut < count { piece.stamp.value } else { 0 }
+  })
+
+  if count <= 0 { return 0 }
+  postage_on_first(board, count - 1) + stuck_on(board, count - 1).sum(piece => piece.stamp.value)
 }
