@@ -1,0 +1,78 @@
+// Solves a puzzle as a person could, with no guessing: list each coconut's ways to pay, find a
+// stamp that one coconut can't do without, and cross off the other coconuts' ways that use it.
+import ./board { Board }
+
+// A set of stamps that fits on a coconut and pays for it exactly.
+pub type Way = List<Size>
+
+pub data Solution {
+  // The one way that's left for each coconut.
+  loads: List<Way>,
+  // The stamps of those ways, in the order in which they turned out to be needed.
+  order: List<Size>,
+  // How many ways would pay for one coconut but leave the deal impossible.
+  dead_ends: Int,
+}
+
+// Every way to pay for a coconut from a full drawer, ignoring the other coconuts.
+pub fn ways_to_pay(board: Board, coconut: Size) -> List<Way> {
+  require coconut < board.coconuts.size and board.pieces.all(piece => piece.spot is none)
+
+  var ways = List<Way>(), chosen = List<Size>()
+  extend_way(board, coconut, edit chosen, edit ways)
+  ways
+}
+
+// Adds each way that's made of the chosen stamps and any that come after them in the drawer.
+fn extend_way(board: Board, coconut: Size, edit chosen: Way, edit ways: List<Way>) {
+  value = chosen.sum(stamp => board.pieces[stamp].stamp.value)
+  size = chosen.sum(stamp => board.pieces[stamp].stamp.size)
+  if value > board.rates.top_price or size > board.coconuts[coconut].patches.sum() { return }
+
+  grams = chosen.sum(stamp => board.pieces[stamp].stamp.grams)
+  if value == board.rates.price(board.coconuts[coconut].grams + grams) {
+    var trial = copy board
+    if trial.stick(coconut, chosen) { ways.push(chosen) }
+  }
+
+  // An exact set goes on too, since one more stamp may tip it into a band that it pays exactly.
+  first = if chosen.last() is some(last) { last + 1 } else { 0 }
+  for stamp in first..board.pieces.size {
+    chosen.push(stamp)
+    extend_way(board, coconut, edit chosen, edit ways)
+    _ = chosen.pop()
+  }
+}
+
+// Returns none unless crossing off leaves each coconut exactly one way. Nothing that's crossed off
+// could be part of an answer, so a puzzle that's solved here has no other answer.
+pub fn solve(board: Board) -> Solution? {
+  var ways = List.filled_by(board.coconuts.size, coconut => ways_to_pay(board, coconut))
+  dead_ends = ways.sum(left => left.size - 1)
+
+  var order = List<Size>()
+  while next_need(ways, order) is some((coconut, stamp)) {
+    order.push(stamp)
+    for other in 0..ways.size {
+      if other != coconut { ways[other].retain(way => not way.has(stamp)) }
+    }
+  }
+
+  if ways.any(left => left.size != 1) { return none }
+  Solution { loads: ways.map(left => left[0]), order, dead_ends }
+}
+
+// Finds a coconut with a stamp that's in all of its ways and isn't known yet. The coconut with the
+// fewest ways comes first, as that's the easiest to see, and then its dearest stamp.
+fn next_need(ways: [List<Way>], known: [Size]) -> (Size, Size)? {
+  for coconut in List.filled_by(ways.size, i => Size(i)).sorted_by(i => ways[i].size) {
+    first = ways[coconut].first() else return none
+    needed = first.last_where(stamp => {
+      not known.has(stamp) and ways[coconut].all(way => way.has(stamp))
+    })
+
+    if needed is some(stamp) { return (coconut, stamp) }
+  }
+
+  none
+}
