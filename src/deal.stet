@@ -1,0 +1,29 @@
+// A puzzle that's known to have an answer.
+import ./board { Board, is_same_puzzle }
+import ./solver { Solution }
+
+pub type Deal {
+  pub readonly start: Board,
+  pub readonly answer: Board,
+  // The answer's stamps, in an order in which a player could work them out.
+  pub readonly order: List<Size>,
+}
+  // Every deal can be finished from the drawer provided.
+  claim @start.pieces.all(piece => piece.spot is none)
+  claim is_same_puzzle(@answer, @start) and @answer.is_finished()
+
+// Plays a solution by the player's own moves, and makes a deal only if that finishes the puzzle.
+pub fn Deal.checked(start: Board, solution: Solution) -> Deal? {
+  require start.pieces.all(piece => piece.spot is none)
+
+  var answer = copy start
+  for coconut, load in solution.loads {
+    invariant is_same_puzzle(answer, start)
+
+    // allow(slow-guard): a load has only a few stamps.
+    if not answer.stick(coconut, load) { return none }
+  }
+
+  if not answer.is_finished() { return none }
+  Deal { start, answer, order: solution.order }
+}
