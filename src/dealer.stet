@@ -22,7 +22,12 @@ const patch_sizes: [Area] = [2, 3, 4, 5, 6]
 // that nobody could list them, and hardly any deal has just one answer.
 const most_slack = 2
 
-pub fn deal(level: Level, number: Int) -> Deal {
+pub type Number = Int where it >= 0
+
+// Any number makes a deal, but a short one is easier to pass on to a friend.
+pub fn random_number() -> Number { 1 + Random.below(99_999) }
+
+pub fn deal(level: Level, number: Number) -> Deal {
   var rng = random.stream(number, Int(level))
   loop {
     start = propose(level, edit rng) else continue
@@ -84,7 +89,7 @@ fn draw_blank(edit rng: Rng) -> Stamp {
 fn draw_paid_coconut(rates: Rates, count: Size, edit rng: Rng) -> (Coconut, List<Stamp>) {
   loop {
     grams = rates.bands[rng.below(band_count)].up_to - rng.below(band_grams)
-    coconut = Coconut { grams, patches: rng.sample(patch_sizes, min(count, 3)) }
+    coconut = Coconut { grams, patches: rng.sample(patch_sizes, min(count, 3)).sorted() }
     var load = List<Stamp>()
     for _ in 0..count { load.push(draw_blank(edit rng)) }
 

@@ -1,0 +1,101 @@
+// Reads what the player types.
+import ./board { Board }
+import ./view
+
+pub type Command =
+  | stick(coconut: Size, stamps: List<Size>)
+  | peel(stamps: List<Size>)
+  | look
+  | help
+  | quit
+
+// A line that can't be obeyed, and what to tell the player.
+pub data Mistake { message: Text }
+
+fn mistake(message: Str) -> Mistake { Mistake { message } }
+
+// The player may put these between the words that matter.
+const fillers: [Str] = ["on", "onto", "to", "from", "off", "and", "the"]
+
+// Stamps and coconuts are looked up on the board, so a command only names ones that exist.
+pub fn parse(line: Str, board: Board) -> Command {
+  plain = line.lower_ascii().replace(",", " ").replace("+", " ")
+  words = plain.words().list().filter(word => not fillers.has(word))
+  match words[..] {
+    [] | ["look"] => :look
+    ["help" | "?"] => :help
+    ["quit" | "exit" | "q"] => :quit
+    ["peel" | "p", ..] => parse_peel(words[1..], board)
+    ["stick" | "put" | "s", ..] => parse_stick(words[1..], board)
+    else => parse_stick(words, board)
+  }
+}
+
+type Target = coconut(Size) | stamp(Size)
+
+// A letter names a coconut, and a value, such as 12 or 12c, names a stamp.
+fn parse_target(word: Str, board: Board) -> Target {
+  if word.size == 1 and word[0] is 'a'..='z' {
+    coconut = Int(word[0] - 'a')
+    if coconut < board.coconuts.size { return :coconut(coconut) }
+    last = view.letter(board.coconuts.size - 1)
+    fail mistake("There's no coconut {view.letter(coconut)}. They run from A to {last}.")
+  }
+
+  value = word.trim_suffix("c").to_u64()
+    else fail mistake("I didn't follow that. Type help to see the commands.")
+  stamp = board.pieces.find_where(piece => u64(piece.stamp.value) == value)
+    else fail mistake("There's no {value}c stamp.")
+  :stamp(stamp)
+}
+
+fn parse_stick(words: [Str], board: Board) -> Command {
+  var coconuts = List<Size>(), stamps = List<Size>()
+  for word in words {
+    match parse_target(word, board) {
+      :coconut(coconut) => coconuts.push(coconut)
+      :stamp(stamp) if stamps.has(stamp) => {
+        fail mistake("There's only one {board.pieces[stamp].stamp.value}c stamp.")
+      }
+      :stamp(stamp) => stamps.push(stamp)
+    }
+  }
+
+  if coconuts.size != 1 or stamps.is_empty() {
+    fail mistake("Name one coconut and its stamps, as in: A {board.pieces[0].stamp.value}")
+  }
+
+  :stick(coconuts[0], stamps)
+}
+
+// Peels the stamps that are named, or everything from the coconuts if no stamp is.
+fn parse_peel(words: [Str], board: Board) -> Command {
+  if words.is_empty() { fail mistake("Peel what? Name a stamp, a coconut or all.") }
+
+  var coconuts = List<Size>(), stamps = List<Size>()
+  if words is ["all"] {
+    coconuts = List.filled_by(board.coconuts.size, i => Size(i))
+  } else {
+    for word in words {
+      match parse_target(word, board) {
+        :coconut(coconut) => _ = coconuts.push_unique(coconut)
+        :stamp(stamp) => _ = stamps.push_unique(stamp)
+      }
+    }
+  }
+
+  for stamp in stamps {
+    piece = board.pieces[stamp]
+    holder = piece.holder() else fail mistake("The {piece.stamp.value}c is already in the drawer.")
+    if not coconuts.is_empty() and not coconuts.has(holder) {
+      fail mistake("The {piece.stamp.value}c is on {view.letter(holder)}.")
+    }
+  }
+
+  if stamps.is_empty() {
+    stamps = coconuts.flat_map(coconut => board.stamps_on(coconut))
+  }
+
+  if stamps.is_empty() { fail mistake("There's nothing there to peel.") }
+  :peel(stamps)
+}

@@ -1,0 +1,44 @@
+import ./sample
+
+// The 8c and 12c are on A, and the 19c is on B.
+fn parsed(line: Str) -> Command {
+  var board = sample.board()
+  expect board.stick(0, [1, 2]) and board.stick(1, [4])
+  parse(line, board)
+}
+
+fn complaint(line: Str) -> Text {
+  _ = parsed(line) catch e { return e.message }
+  "none"
+}
+
+test "sticking can be spelled many ways" {
+  line = each("b 5 15", "stick 5c and 15c on B", "  S B 5, 15 ", "5+15 b", "put 5 15 on b")
+  expect parsed(line) == :stick(1, [0, 3])
+}
+
+test "peeling takes stamps, coconuts or all" {
+  expect parsed("peel 19 8 8") == :peel([4, 1])
+  expect parsed("peel 8 off A") == :peel([1])
+  expect parsed("p a") == :peel([1, 2])
+  expect parsed("peel all") == :peel([1, 2, 4])
+  expect parse("peel all", sample.board()) fails Mistake { .. }
+}
+
+test "a mistake says what's wrong" {
+  expect complaint("c 5") == "There's no coconut C. They run from A to B."
+  expect complaint("a 6") == "There's no 6c stamp."
+  expect complaint("a 5 5") == "There's only one 5c stamp."
+  expect complaint(each("a", "5", "a b 5", "stick"))
+    == "Name one coconut and its stamps, as in: A 5"
+  expect complaint("peel") == "Peel what? Name a stamp, a coconut or all."
+  expect complaint("peel 5") == "The 5c is already in the drawer."
+  expect complaint("peel 19 from a") == "The 19c is on B."
+}
+
+test "nonsense points to the help" {
+  expect complaint(each("dance", "a -5", "a 99999999999999999999999", "é", "quit now"))
+    == "I didn't follow that. Type help to see the commands."
+}
+
+test "no line panics" (line: Text) { _ = complaint(line) }
