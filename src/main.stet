@@ -1,7 +1,8 @@
 // Stamps on a Coconut: a puzzle about making exact postage.
 import cli
+import io
 import ./dealer { Level }
-import ./view
+import ./game { Game }
 
 // Make exact postage on a row of bare coconuts, from one drawer of stamps.
 data Options {
@@ -11,10 +12,22 @@ data Options {
 
 Options is cli.Cli { level as "-l --level", deal as "-d --deal N" }
 
+// Plays until the player quits or the input ends.
+fn play(take current: Game) {
+  Console.print("Stamps on a Coconut\n\n{game.rules}\n{current.opening()}")
+  var input = io.stdin()
+  while input.read_line() is some(line) {
+    reply = current.respond(line.utf8_lossy()) catch mistake { game.Reply.say(mistake.message) }
+    :say(text) = reply else return
+    Console.print(text)
+  }
+}
+
 fn main() -> u8 {
   options = cli.read<Options>("coconut") catch e { return cli.report(e) }
-  number = options.deal else dealer.random_number()
-  Console.print("Stamps on a Coconut: {options.level.name} deal {number}\n")
-  Console.print(view.draw(dealer.deal(options.level, number).start))
+  play(Game(options.level, options.deal else dealer.random_number())) catch e {
+    return io.report(1, "coconut: {e}")
+  }
+
   0
 }

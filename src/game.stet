@@ -1,0 +1,128 @@
+// A deal being played, and what the clerk says to each line.
+import ./board { Board, is_same_puzzle }
+import ./command { Command, Mistake }
+import ./deal { Deal }
+import ./dealer { Level, Number }
+import ./view
+
+pub const rules = """
+  Put exact postage on every coconut, from one drawer that has one of each stamp.
+  A coconut owes the rate for its weight WITH its stamps on, so glue can cost you.
+  Stamps can share a patch if their sizes fit, but can't lie across two patches.
+  Each deal has just one answer, and it leaves some stamps in the drawer.
+  """
+
+const commands = """
+  A 12 7        stick the 12c and the 7c on coconut A (I'll find the patches)
+  peel 12       put a stamp back in the drawer; also peel A, or peel all
+  look          show the coconuts again, as an empty line does
+  quit          leave the post office
+  """
+
+pub type Reply = say(Text) | goodbye
+
+pub type Game { level: Level, number: Number, deal: Deal, board: Board }
+  // Whatever is typed, the player keeps the stamps, coconuts and rates that were dealt.
+  claim is_same_puzzle(@board, @deal.start)
+
+pub fn Game.new(level: Level, number: Number) -> Game {
+  dealt = dealer.deal(level, number)
+  Game { level, number, board: dealt.start, deal: dealt }
+}
+
+// The board, with a remark below it, where the player is about to type.
+fn Game.screen(self, remark: Str) -> Text {
+  "\n=== {@level.name} deal {@number} ===\n{view.draw(@board)}\n{remark}"
+}
+
+pub fn Game.opening(self) -> Text {
+  example = @board.pieces[0].stamp.value
+  @screen("To stick the {example}c on coconut A, type: A {example}. For more, type help.")
+}
+
+pub fn Game.respond(edit self, line: Str) -> Reply fails Mistake {
+  // A line that's refused changes nothing.
+  claim if fails { identical(self, old self) }
+
+  match command.parse(line, @board) {
+    :stick(coconut, stamps) => :say(@stick(coconut, stamps))
+    :peel(stamps) => :say(@peel(stamps))
+    :look => :say(@screen(@progress()))
+    :help => :say("{rules}\n\n{commands}")
+    :quit => :goodbye
+  }
+}
+
+fn Game.refuse_if_posted(self) {
+  if @board.is_finished() {
+    fail Mistake { message: "These coconuts are already in the post." }
+  }
+}
+
+fn Game.stick(edit self, coconut: Size, stamps: [Size]) -> Text {
+  claim if fails { identical(self, old self) }
+
+  @refuse_if_posted()
+  before = copy @board
+  if not @board.stick(coconut, stamps) {
+    fail Mistake { message: no_room(before, coconut, stamps) }
+  }
+
+  var remarks = List<Text>()
+  for stamp in stamps {
+    if before.pieces[stamp].holder() is some(holder) {
+      name = "The {before.pieces[stamp].stamp.value}c"
+      letter = view.letter(holder)
+      remarks.push(
+        if holder == coconut {
+          "{name} was already on {letter}."
+        } else {
+          "{name} came off {letter}."
+        }
+      )
+    }
+  }
+
+  @report(before, remarks)
+}
+
+fn no_room(board: Board, coconut: Size, stamps: [Size]) -> Text {
+  load = board.stamps().filter(i => stamps.has(i) or board.pieces[i].holder() == coconut)
+  sizes = load.map(stamp => "{board.pieces[stamp].stamp.size}").join(", ")
+  patches = board.coconuts[coconut].patches.map(patch => "{patch}").join(", ")
+  noun = if load.size == 1 { "a stamp" } else { "stamps" }
+  "No room on {view.letter(coconut)}: {noun} of size {sizes} won't fit patches of {patches}."
+}
+
+fn Game.peel(edit self, stamps: [Size]) -> Text {
+  claim if fails { identical(self, old self) }
+
+  @refuse_if_posted()
+  before = copy @board
+  @board.peel(stamps)
+  @report(before, [])
+}
+
+// Shows the board after a move, and points out each price that it changed.
+fn Game.report(self, before: Board, take remarks: List<Text>) -> Text {
+  for coconut in 0..@board.coconuts.size {
+    (was, now) = (before.owed(coconut), @board.owed(coconut))
+    weighing = "At {@board.weight(coconut)}g, {view.letter(coconut)}"
+    if now > was {
+      remarks.push("{weighing} tips the scale: its rate is up from {was}c to {now}c.")
+    }
+
+    if now < was {
+      remarks.push("{weighing} is back down from {was}c to {now}c.")
+    }
+  }
+
+  @screen((remarks + [@progress()]).join("\n"))
+}
+
+fn Game.progress(self) -> Text {
+  if @board.is_finished() { return "Thump! Every coconut is exact, and off they roll." }
+
+  accepted = List.filled_by(@board.coconuts.size, coconut => @board.is_accepted(coconut))
+  "{accepted.count(is_accepted => is_accepted)} of {accepted.size} coconuts accepted."
+}

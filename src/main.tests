@@ -1,0 +1,30 @@
+// These tests run the real main on a simulated machine.
+import server/scenarios { becomes_true, run_command, start_command }
+
+fn with_game(scene: fn()) { scenarios.run(main, autostart: false, scene) }
+
+test "each line is answered as it's typed, in whole lines" with scenarios {
+  with_game(() => {
+    process = start_command("--level easy --deal 1")
+    expect becomes_true(1s, () => process.stdout().ends_with("type help.\n"))
+    process.type_bytes([0xff, '\r', '\n'])
+    expect becomes_true(1s, () => process.stdout().ends_with("to see the commands.\n"))
+    process.type_text("quit\n")
+    expect process.wait_for_exit(1s) == 0
+  })
+}
+
+test "the end of the input ends the game, and a last line needs no line ending" with scenarios {
+  with_game(() => {
+    ended = run_command("-l easy", input: "look")
+    expect ended.exit_code == 0 and ended.stdout.ends_with("0 of 2 coconuts accepted.\n")
+  })
+}
+
+test "a wrong option exits with 2" with scenarios {
+  with_game(() => {
+    for arguments in ["--level brutal", "--deal -1", "--deal x"] {
+      expect run_command(arguments).exit_code == 2
+    }
+  })
+}
