@@ -200,3 +200,27 @@ spec fn postage_on_first(board: Board, count: Int) -> Int {
   if count <= 0 { return 0 }
   postage_on_first(board, count - 1) + stuck_on(board, count - 1).sum(piece => piece.stamp.value)
 }
+
+// The post office doesn't care which patch a stamp is on.
+pub proof fn patches_are_ignored(a: Board, b: Board) {
+  require is_same_puzzle(a, b)
+  require every i in 0..a.pieces.size { a.pieces[i].holder() == b.pieces[i].holder() }
+  claim a.is_finished() == b.is_finished()
+
+  prove every coconut in 0..a.coconuts.size {
+    a.is_accepted(coconut) == b.is_accepted(coconut)
+  } by {
+    same_totals(a.pieces, b.pieces, coconut)
+  }
+}
+
+proof fn same_totals(a: [Piece], b: [Piece], coconut: Size) {
+  require a.size == b.size
+  require every i in 0..a.size { a[i].stamp == b[i].stamp and a[i].holder() == b[i].holder() }
+  claim a.sum(piece => if piece.holder() == coconut { piece.stamp.value } else { 0 })
+    == b.sum(piece => if piece.holder() == coconut { piece.stamp.value } else { 0 })
+  claim a.sum(piece => if piece.holder() == coconut { piece.stamp.grams } else { 0 })
+    == b.sum(piece => if piece.holder() == coconut { piece.stamp.grams } else { 0 })
+
+  if a.size > 0 { same_totals(a[..a.size - 1], b[..b.size - 1], coconut) }
+}

@@ -5,6 +5,7 @@ import ./view
 pub type Command =
   | stick(coconut: Size, stamps: List<Size>)
   | peel(stamps: List<Size>)
+  | hint
   | look
   | help
   | quit
@@ -23,6 +24,7 @@ pub fn parse(line: Str, board: Board) -> Command {
   words = plain.words().list().filter(word => not fillers.has(word))
   match words[..] {
     [] | ["look"] => :look
+    ["hint" | "h"] => :hint
     ["help" | "?"] => :help
     ["quit" | "exit" | "q"] => :quit
     ["peel" | "p", ..] => parse_peel(words[1..], board)

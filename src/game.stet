@@ -3,6 +3,7 @@ import ./board { Board, is_same_puzzle }
 import ./command { Command, Mistake }
 import ./deal { Deal }
 import ./dealer { Level, Number }
+import ./hints
 import ./view
 
 pub const rules = """
@@ -15,13 +16,14 @@ pub const rules = """
 const commands = """
   A 12 7        stick the 12c and the 7c on coconut A (I'll find the patches)
   peel 12       put a stamp back in the drawer; also peel A, or peel all
+  hint          point out a stamp that a coconut needs
   look          show the coconuts again, as an empty line does
   quit          leave the post office
   """
 
 pub type Reply = say(Text) | goodbye
 
-pub type Game { level: Level, number: Number, deal: Deal, board: Board }
+pub type Game { level: Level, number: Number, deal: Deal, board: Board, hints_taken: Int = 0 }
   // Whatever is typed, the player keeps the stamps, coconuts and rates that were dealt.
   claim is_same_puzzle(@board, @deal.start)
 
@@ -47,6 +49,7 @@ pub fn Game.respond(edit self, line: Str) -> Reply fails Mistake {
   match command.parse(line, @board) {
     :stick(coconut, stamps) => :say(@stick(coconut, stamps))
     :peel(stamps) => :say(@peel(stamps))
+    :hint => :say(@hint())
     :look => :say(@screen(@progress()))
     :help => :say("{rules}\n\n{commands}")
     :quit => :goodbye
@@ -103,6 +106,22 @@ fn Game.peel(edit self, stamps: [Size]) -> Text {
   @report(before, [])
 }
 
+fn Game.hint(edit self) -> Text {
+  claim if fails { identical(self, old self) }
+
+  @refuse_if_posted()
+  hint = hints.next(@deal, @board) else panic("an unfinished deal has a hint")
+  @hints_taken += 1
+  stamp = "{@board.pieces[hint.stamp].stamp.value}c"
+  match (hint.held_by, hint.needed_by) {
+    (some(has), some(needs)) =>
+      "Peel the {stamp} off {view.letter(has)}: {view.letter(needs)} needs it."
+    (some(has), none) => "Peel the {stamp} off {view.letter(has)}: it's a spare."
+    (none, some(needs)) => "Save the {stamp} for {view.letter(needs)}, which needs it."
+    (none, none) => panic("a hint asks for a change")
+  }
+}
+
 // Shows the board after a move, and points out each price that it changed.
 fn Game.report(self, before: Board, take remarks: List<Text>) -> Text {
   for coconut in 0..@board.coconuts.size {
@@ -121,7 +140,10 @@ fn Game.report(self, before: Board, take remarks: List<Text>) -> Text {
 }
 
 fn Game.progress(self) -> Text {
-  if @board.is_finished() { return "Thump! Every coconut is exact, and off they roll." }
+  if @board.is_finished() {
+    help = if @hints_taken == 0 { "no hints" } else { @hints_taken.with_noun("hint", "hints") }
+    return "Thump! Every coconut is exact, and off they roll. You took {help}."
+  }
 
   accepted = List.filled_by(@board.coconuts.size, coconut => @board.is_accepted(coconut))
   "{accepted.count(is_accepted => is_accepted)} of {accepted.size} coconuts accepted."

@@ -21,8 +21,8 @@ test "a deal is played to its end, by way of a dead end" {
   expect game.remark("b 8 19") == "The 8c came off A.\n1 of 2 coconuts accepted."
   expect game.remark("a 15")
     == "At 605g, A tips the scale: its rate is up from 20c to 27c.\n"
-      + "Thump! Every coconut is exact, and off they roll."
-  expect game.remark(each("peel a", "a 5")) == "These coconuts are already in the post."
+      + "Thump! Every coconut is exact, and off they roll. You took no hints."
+  expect game.remark(each("peel a", "a 5", "hint")) == "These coconuts are already in the post."
   expect game.remark("quit") == "goodbye"
 }
 
@@ -41,4 +41,52 @@ test "stamps that don't all fit are all refused" {
   before = copy game.board
   expect game.remark("b 5 19") == "No room on B: stamps of size 2, 3, 5 won't fit patches of 5, 2."
   expect game.board == before
+}
+
+test "a hint puts a stamp that another coconut needs before a spare, and the drawer last" {
+  var game = sample_game()
+  _ = game.remark("a 5 8")
+  expect game.remark("hint") == "Peel the 8c off A: B needs it."
+  _ = game.remark("peel 8")
+  expect game.remark("hint") == "Peel the 5c off A: it's a spare."
+  _ = game.remark("peel 5")
+  expect game.remark("hint") == "Save the 19c for B, which needs it."
+  _ = game.remark("b 19 8")
+  expect game.remark("a 12 15").ends_with("You took 3 hints.")
+}
+
+type Move = stick(coconut: u8, stamp: u8) | peel(stamp: u8)
+
+test "after any moves, doing what the hints say finishes the deal" (
+  level: Level,
+  number: u8,
+  moves: List<Move>,
+) {
+  set_time_limit(120s)
+  var game = Game(level, number)
+  values = game.board.pieces.map(piece => piece.stamp.value)
+  for move in moves {
+    _ = game.remark(match move {
+      :stick(coconut, stamp) => {
+        "{view.letter(Int(coconut) % level.loads.size)} {values[Int(stamp) % values.size]}"
+      }
+      :peel(stamp) => "peel {values[Int(stamp) % values.size]}"
+    })
+  }
+
+  // At worst, each stamp comes off once and goes on once.
+  for _ in 0..2 * values.size {
+    if game.board.is_finished() { break }
+    hint = game.remark("hint").replace(",", "")
+    before = copy game.board
+    _ = game.remark(match hint.words().list()[..] {
+      ["Peel", "the", stamp, ..] => "peel {stamp}"
+      ["Save", "the", stamp, "for", coconut, ..] => "{coconut} {stamp}"
+      else => panic("an unknown hint: {hint}")
+    })
+
+    expect game.board != before
+  }
+
+  expect game.board.is_finished()
 }
