@@ -1,10 +1,12 @@
 // Reads what the player types.
 import ./board { Board }
+import ./dealer { Level, Number }
 import ./view
 
 pub type Command =
   | stick(coconut: Size, stamps: List<Size>)
   | peel(stamps: List<Size>)
+  | new(level: Level?, number: Number?)
   | hint
   | look
   | help
@@ -27,10 +29,28 @@ pub fn parse(line: Str, board: Board) -> Command {
     ["hint" | "h"] => :hint
     ["help" | "?"] => :help
     ["quit" | "exit" | "q"] => :quit
+    ["new", ..] => parse_new(words[1..])
     ["peel" | "p", ..] => parse_peel(words[1..], board)
     ["stick" | "put" | "s", ..] => parse_stick(words[1..], board)
     else => parse_stick(words, board)
   }
+}
+
+fn parse_new(words: [Str]) -> Command {
+  var level: Level? = none, number: Number? = none
+  for word in words {
+    if word == "deal" { continue }  // So that a board's heading can be typed as it stands.
+
+    if level is none and Level.from_name(word) is some(named) {
+      level = named
+    } else if number is none and word.to_int() is some(given) and given >= 0 {
+      number = given
+    } else {
+      fail mistake("New takes easy, normal or hard, and a deal's number, as in: new hard 7")
+    }
+  }
+
+  :new(level, number)
 }
 
 type Target = coconut(Size) | stamp(Size)

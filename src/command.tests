@@ -25,6 +25,13 @@ test "peeling takes stamps, coconuts or all" {
   expect parse("peel all", sample.board()) fails Mistake { .. }
 }
 
+test "new takes a level and a number, or neither" {
+  expect parsed("new") == :new(none, none)
+  expect parsed(each("new hard 7", "new 7 HARD", "new hard deal 7")) == :new(:hard, 7)
+  expect complaint(each("new -1", "new 1 2", "new easy hard", "new 9223372036854775808"))
+    .starts_with("New takes")
+}
+
 test "a mistake says what's wrong" {
   expect complaint("c 5") == "There's no coconut C. They run from A to B."
   expect complaint("a 6") == "There's no 6c stamp."

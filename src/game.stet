@@ -18,13 +18,14 @@ const commands = """
   peel 12       put a stamp back in the drawer; also peel A, or peel all
   hint          point out a stamp that a coconut needs
   look          show the coconuts again, as an empty line does
+  new           start another deal; also new easy, or new hard 7 for deal 7
   quit          leave the post office
   """
 
 pub type Reply = say(Text) | goodbye
 
 pub type Game { level: Level, number: Number, deal: Deal, board: Board, hints_taken: Int = 0 }
-  // Whatever is typed, the player keeps the stamps, coconuts and rates that were dealt.
+  // Until the next deal, the player keeps the stamps, coconuts and rates that were dealt.
   claim is_same_puzzle(@board, @deal.start)
 
 pub fn Game.new(level: Level, number: Number) -> Game {
@@ -49,6 +50,10 @@ pub fn Game.respond(edit self, line: Str) -> Reply fails Mistake {
   match command.parse(line, @board) {
     :stick(coconut, stamps) => :say(@stick(coconut, stamps))
     :peel(stamps) => :say(@peel(stamps))
+    :new(level, number) => {
+      self = Game(level else @level, number else dealer.random_number())
+      :say(@screen("A fresh row of coconuts rolls in."))
+    }
     :hint => :say(@hint())
     :look => :say(@screen(@progress()))
     :help => :say("{rules}\n\n{commands}")
@@ -58,7 +63,7 @@ pub fn Game.respond(edit self, line: Str) -> Reply fails Mistake {
 
 fn Game.refuse_if_posted(self) {
   if @board.is_finished() {
-    fail Mistake { message: "These coconuts are already in the post." }
+    fail Mistake { message: "These coconuts are already in the post. Type new for more." }
   }
 }
 
@@ -142,7 +147,7 @@ fn Game.report(self, before: Board, take remarks: List<Text>) -> Text {
 fn Game.progress(self) -> Text {
   if @board.is_finished() {
     help = if @hints_taken == 0 { "no hints" } else { @hints_taken.with_noun("hint", "hints") }
-    return "Thump! Every coconut is exact, and off they roll. You took {help}."
+    return "Thump! Every coconut is exact, and off they roll. You took {help}.\nType new for another deal, or quit."
   }
 
   accepted = List.filled_by(@board.coconuts.size, coconut => @board.is_accepted(coconut))

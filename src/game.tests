@@ -21,8 +21,10 @@ test "a deal is played to its end, by way of a dead end" {
   expect game.remark("b 8 19") == "The 8c came off A.\n1 of 2 coconuts accepted."
   expect game.remark("a 15")
     == "At 605g, A tips the scale: its rate is up from 20c to 27c.\n"
-      + "Thump! Every coconut is exact, and off they roll. You took no hints."
-  expect game.remark(each("peel a", "a 5", "hint")) == "These coconuts are already in the post."
+      + "Thump! Every coconut is exact, and off they roll. You took no hints.\n"
+      + "Type new for another deal, or quit."
+  expect game.remark(each("peel a", "a 5", "hint"))
+    == "These coconuts are already in the post. Type new for more."
   expect game.remark("quit") == "goodbye"
 }
 
@@ -52,7 +54,16 @@ test "a hint puts a stamp that another coconut needs before a spare, and the dra
   _ = game.remark("peel 5")
   expect game.remark("hint") == "Save the 19c for B, which needs it."
   _ = game.remark("b 19 8")
-  expect game.remark("a 12 15").ends_with("You took 3 hints.")
+  expect game.remark("a 12 15").contains("You took 3 hints.")
+}
+
+test "a new deal starts afresh, and keeps the level unless it's given one" {
+  var game = sample_game()
+  _ = game.remark("hint")
+  expect game.remark("new hard 7") == "A fresh row of coconuts rolls in."
+  expect game == Game(:hard, 7)
+  _ = game.remark("new 8")
+  expect game == Game(:hard, 8)
 }
 
 type Move = stick(coconut: u8, stamp: u8) | peel(stamp: u8)

@@ -28,3 +28,10 @@ test "a wrong option exits with 2" with scenarios {
     }
   })
 }
+
+test "new with no number draws a deal at the same level" with scenarios {
+  with_game(() => {
+    played = run_command("-l easy -d 0", input: "new\n")
+    expect played.stdout.count("=== easy deal ") == 2 and played.stdout.count("deal 0 ") == 1
+  })
+}
