@@ -8,8 +8,9 @@ import ./view
 
 pub const rules = """
   Put exact postage on every coconut, from one drawer that has one of each stamp.
-  A coconut owes the rate for its weight WITH its stamps on, so glue can cost you.
-  Stamps can share a patch if their sizes fit, but can't lie across two patches.
+  A coconut owes the rate for its weight WITH its stamps on, so mind the glue.
+  Each dotted row is a smooth patch, with its size beside it. Stamps can share a
+  patch if their sizes fit, but can't lie across two.
   Each deal has just one answer, and it leaves some stamps in the drawer.
   """
 
@@ -72,6 +73,8 @@ fn Game.stick(edit self, coconut: Size, stamps: [Size]) -> Text {
 
   @refuse_if_posted()
   before = copy @board
+
+  // allow(slow-guard): a move names only a few stamps.
   if not @board.stick(coconut, stamps) {
     fail Mistake { message: no_room(before, coconut, stamps) }
   }
