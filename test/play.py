@@ -1,0 +1,79 @@
+#!/usr/bin/env python3
+"""Plays the built program, $PROGRAM, through pipes, knowing only what its screen shows."""
+import itertools
+import os
+import re
+import subprocess
+import sys
+
+PROGRAM = os.environ["PROGRAM"]
+DEALS = int(sys.argv[1]) if len(sys.argv) > 1 else 100
+
+
+def numbers(line):
+    return [int(digits) for digits in re.findall(r"\d+", line)]
+
+
+def fits(sizes, room):
+    return not sizes or any(
+        left >= sizes[0] and fits(sizes[1:], room[:i] + [left - sizes[0]] + room[i + 1 :])
+        for i, left in enumerate(room)
+    )
+
+
+def answers(screen):
+    """Returns every answer to the puzzle on the screen, as a set of values for each coconut."""
+
+    def row(word):
+        return next(i for i, line in enumerate(screen) if word in line)
+
+    limits, prices = (numbers(screen[row("RATES") + i]) for i in range(2))
+    stamps = list(zip(*(numbers(screen[row("DRAWER") + i]) for i in range(3))))
+    found = [[]]
+    for column, bare in enumerate(numbers(screen[row("g bare")])):
+        patches = numbers(" ".join(line[20 * column :][:18] for line in screen if line[:1] == "|"))
+        ways = []
+        for count in range(1, sum(patches) // min(size for _, size, _ in stamps) + 1):
+            for load in itertools.combinations(stamps, count):
+                values, sizes, grams = zip(*load)
+                owed = prices[sum(bare + sum(grams) > limit for limit in limits)]
+                if sum(values) == owed and fits(sizes, patches):
+                    ways.append(set(values))
+        found = [
+            begun + [way] for begun in found for way in ways if not any(way & used for used in begun)
+        ]
+    return found
+
+
+def play_deals():
+    game = subprocess.Popen([PROGRAM], stdin=subprocess.PIPE, stdout=subprocess.PIPE, text=True)
+
+    def say(line, last_words):
+        print(line, file=game.stdin, flush=True)
+        screen = []
+        while not screen or not re.search(last_words, screen[-1]):
+            screen.append(game.stdout.readline())
+            assert screen[-1].endswith("\n") and len(screen[-1]) <= 80, screen
+        return screen
+
+    say("look", "coconuts accepted")
+    for level in ["easy", "normal", "hard"]:
+        for number in [*range(DEALS), 2**63 - 1]:
+            [answer] = answers(say(f"new {level} {number}", "rolls in"))
+            for done, (letter, way) in enumerate(zip("ABCD", answer), 1):
+                move = " ".join([letter, *map(str, way)])
+                screen = "".join(say(move, "coconuts accepted|Type new|No room"))
+                assert screen.count("ACCEPTED") == done, screen
+            assert "Thump!" in screen, screen
+    print("quit", file=game.stdin, flush=True)
+    assert game.wait(10) == 0
+
+
+def send_huge_input():
+    typed = b"peel" + b" a" * 2_000_000 + b"\n" + b"\xff" * 4_000_000 + b"\n" + b"hint\n" * 100_000
+    game = subprocess.run([PROGRAM, "-d", "1"], input=typed, capture_output=True, check=True)
+    assert game.stdout.count(b"needs it") == 100_000
+
+
+play_deals()
+send_huge_input()
