@@ -17,3 +17,19 @@
 4. No patch holds more than it has room for, and stamps that can fit are never refused.
 5. A hint never misleads me, and following the hints always finishes the deal.
 6. A move that's refused, or a line that's mistyped, changes nothing.
+
+## Other rules
+- No two stamps in a deal have the same value, and two stamps are spare.
+- In every deal's answer, the stamps' weight raises the rate of at least one coconut.
+- Every deal has ways to pay for one coconut that leave the rest impossible: at least 1 on easy, 3
+  on normal and 7 on hard.
+- Sticking a stamp that's on another coconut moves it, and the game says so.
+- The stamps on one line all go on, or none does.
+- An accepted coconut can still be changed, until all are accepted. Then stick, peel and hint are
+  refused.
+- A hint names a stamp on the wrong coconut first, then a spare that's stuck on, and then a stamp in
+  the drawer. It moves nothing. Hints are unlimited, and the ending says how many were taken.
+- `new` drops the deal without asking, and keeps the level unless it's given one. Nothing is saved.
+- A deal's number is from 0 to 2^63 - 1, and a random one is from 1 to 99,999.
+- Commands ignore case, commas, plus signs and small words such as "on". A stamp is `12` or `12c`.
+- Quitting or the end of the input exits with 0, unreadable input with 1, and a wrong option with 2.

@@ -1,3 +1,65 @@
 # Stamps on a Coconut
 
-A puzzle for the terminal about making exact postage on bare coconuts. SPEC.md describes it.
+A mental arithmetic puzzle for the terminal. Put exact postage on a row of bare coconuts, from one
+shared drawer. Each stamp takes up scarce husk, and its weight can tip a coconut into a dearer rate.
+Most coconuts can be paid for in several ways, but only one answer pays for them all, and it can be
+found without guessing.
+
+    stet build
+    tmp/main                          # a random deal of three coconuts
+    tmp/main --level easy --deal 3    # easy has two coconuts, normal three and hard four
+
+In that second deal, type `A 8`, `B 10 26` and `hint`:
+
+    RATES  up to 500g  up to 525g  up to 550g  up to 575g  heavier
+                  20c         29c         36c         40c      48c
+
+       _.-""""""-._        _.-""""""-._
+     .'   o __ o   '.    .'   ^ () ^   '.
+    | 3  . . .       |  | 2 [26]         |
+    | 4 [  8   ]     |  | 5 [  10  ] .   |
+    | 5  . . . . .   |  |                |
+     '.     A      .'    '.     B      .'
+       '-.______.-'        '-.______.-'
+       575+6 = 581g       529+10 = 539g
+     owes 48c, has 8c   owes 36c, has 36c
+        40c short         ** ACCEPTED **
+
+    DRAWER    1c  8c  10c  14c  17c  26c  35c
+    size       2   4    4    5    5    2    3
+    weight    7g  6g   7g  12g  13g   3g   7g
+    stuck on   -   A    B    -    -    B    -
+
+    1 of 2 coconuts accepted.
+    Peel the 26c off B: A needs it.
+
+Each dotted row is a patch, with its size beside it. Stamps can share a patch if their sizes fit.
+
+| Type | To |
+|-|-|
+| `A 8 14`, or `stick 8 14 on A` | stick stamps on a coconut. The game finds the patches |
+| `peel 8`, `peel A`, `peel all` | put stamps back in the drawer |
+| `hint` | be told of a stamp that a coconut needs, or a spare that's in the way |
+| `new`, `new hard`, `new hard 7` | start another deal. A level and a number always give the same one |
+| `look`, `help`, `quit` | see the board, read the rules, or leave |
+
+## What's proved
+- A coconut is accepted exactly when its stamps add up to the table's rate for its weight with those
+  stamps on, and a deal is finished exactly when every coconut is accepted.
+- No stamp pays twice or goes missing: the coconuts and the drawer always add up to what was dealt.
+- No patch holds more than it has room for.
+- Sticking and peeling change the coconut of just the stamps that they're given, and a line that's
+  refused changes nothing.
+- There's a hint until the deal is finished, and it agrees with the deal's answer. If a coconut has a
+  stamp that another needs, the hint is about such a stamp.
+
+## What's checked as it runs
+Every deal can be finished. The dealer plays its answer by the player's own moves before it offers
+the deal, and it's proved that no deal skips that check.
+
+## What's only tested
+- The dealer always comes up with a deal, and each has just one answer, so a hint never steers you
+  from another. Two separate exhaustive searches check a few hundred deals.
+- Stamps that can fit are never refused.
+- Doing what the hints say finishes the deal, from any position.
+- Reading commands, drawing the board, and the wording of hints and remarks.
