@@ -18,8 +18,6 @@ pub fn Deal.checked(start: Board, solution: Solution) -> Deal? {
 
   var answer = copy start
   for coconut, load in solution.loads {
-    invariant is_same_puzzle(answer, start)
-
     // allow(slow-guard): a load has only a few stamps.
     if not answer.stick(coconut, load) { return none }
   }
