@@ -2,7 +2,7 @@
 
 A mental arithmetic puzzle for the terminal. Put exact postage on a row of bare coconuts, from one
 shared drawer. Each stamp takes up scarce husk, and its weight can tip a coconut into a dearer rate.
-Most coconuts can be paid for in several ways, but only one answer pays for them all, and it can be
+A coconut can often be paid in several ways, but only one answer pays for them all, and it can be
 found without guessing.
 
     stet build
@@ -61,5 +61,5 @@ the deal, and it's proved that no deal skips that check.
 - The dealer always comes up with a deal, and each has just one answer, so a hint never steers you
   from another. Two separate exhaustive searches check a few hundred deals.
 - Stamps that can fit are never refused.
-- Doing what the hints say finishes the deal, from any position.
+- Doing what the hints say finishes the deal, after random moves.
 - Reading commands, drawing the board, and the wording of hints and remarks.
