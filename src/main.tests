@@ -1,6 +1,8 @@
 // These tests run the real main on a simulated machine.
 import server/scenarios { becomes_true, run_command, start_command }
 
+const readme: Str = embed "../README.md"
+
 fn with_game(scene: fn()) { scenarios.run(main, autostart: false, scene) }
 
 test "each line is answered as it's typed, in whole lines" with scenarios {
@@ -33,5 +35,19 @@ test "new with no number draws a deal at the same level" with scenarios {
   with_game(() => {
     played = run_command("-l easy -d 0", input: "new\n")
     expect played.stdout.count("=== easy deal ") == 2 and played.stdout.count("deal 0 ") == 1
+  })
+}
+
+test "the README's example ends as the README shows" with scenarios {
+  expect readme.contains("tmp/main --level easy --deal 3 ")
+  (_, some(rest)) = readme.cut_text("type `A 8`, `B 10 26` and `hint`:\n")
+    else panic("the README says what to type")
+  (example, _) = rest.cut_text("\nEach dotted row")
+  shown = example.replace("\n    ", "\n")
+  expect shown.starts_with("\nRATES") and shown.ends_with("A needs it.\n")
+
+  with_game(() => {
+    played = run_command("--level easy --deal 3", input: "A 8\nB 10 26\nhint\n")
+    expect played.exit_code == 0 and played.stdout.ends_with(shown)
   })
 }
