@@ -75,5 +75,14 @@ def send_huge_input():
     assert game.stdout.count(b"needs it") == 100_000
 
 
+def give_unreadable_input():
+    folder = os.open(".", os.O_RDONLY)
+    game = subprocess.run([PROGRAM, "-d", "1"], stdin=folder, capture_output=True, text=True)
+    os.close(folder)
+    assert game.returncode == 1, game.returncode
+    assert game.stderr == 'coconut: "standard input": it\'s a folder\n', game.stderr
+
+
 play_deals()
 send_huge_input()
+give_unreadable_input()
