@@ -47,7 +47,8 @@ Each dotted row is a patch, with its size beside it. Stamps can share a patch if
 - A coconut is accepted exactly when its stamps add up to the table's rate for its weight with those
   stamps on, and a deal is finished exactly when every coconut is accepted.
 - No stamp pays twice or goes missing: the coconuts and the drawer always add up to what was dealt.
-- No patch holds more than it has room for.
+- No patch holds more than it has room for. Stamps are refused for lack of room only if there's no
+  way at all to arrange them, and the ones that the coconut has, on its patches.
 - Sticking and peeling change the coconut of just the stamps that they're given, and a line that's
   refused changes nothing.
 - There's a hint until the deal is finished, and it agrees with the deal's answer. If a coconut has a
@@ -60,6 +61,5 @@ the deal, and it's proved that no deal skips that check.
 ## What's only tested
 - The dealer always comes up with a deal, and each has just one answer, so a hint never steers you
   from another. Two separate exhaustive searches check a few hundred deals.
-- Stamps that can fit are never refused.
 - Doing what the hints say finishes the deal, after random moves.
 - Reading commands, drawing the board, and the wording of hints and remarks.

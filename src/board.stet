@@ -50,6 +50,14 @@ pub spec fn stuck_on(board: Board, coconut: Int) -> [Piece] {
   board.pieces.filter(piece => piece.spot is some(spot) and spot.coconut == coconut)
 }
 
+// Whether `other` shows that a coconut has room for these stamps and the ones that it has. Like any
+// board, it overfills no patch.
+pub spec fn shows_room(other: Board, board: Board, coconut: Int, stamps: [Size]) -> Bool {
+  is_same_puzzle(other, board) and every i in 0..board.pieces.size {
+    if stamps.has(i) or board.pieces[i].holder() == coconut { other.pieces[i].holder() == coconut }
+  }
+}
+
 pub fn Board.new(rates: Rates, coconuts: [Coconut], stamps: [Stamp]) -> Board {
   claim result.rates == rates and result.coconuts == coconuts
   claim result.pieces == stamps.map(stamp => Piece { stamp, spot: none })
@@ -125,15 +133,73 @@ fn Board.arranged(self, coconut: Size, waiting: [Size]) -> Board? {
     }
   }
 
+  // No arrangement is missed.
+  claim every other: Board {
+    if completes(other, self, coconut, waiting) { result is not none }
+  }
+
   stamp = waiting.first() else return self
   for patch in 0..@coconuts[coconut].patches.size {
+    invariant every other: Board {
+      if completes(other, self, coconut, waiting) {
+        other.pieces[stamp].spot is some(spot) and spot.patch >= patch
+      }
+    }
+
     var trial = copy self
+    prove every other: Board {
+      if completes(other, self, coconut, waiting)
+          and other.pieces[stamp].spot == Spot { coconut, patch } {
+        covered(@pieces, coconut, patch) + @pieces[stamp].stamp.size
+          <= @coconuts[coconut].patches[patch]
+      }
+    } by {
+      leaves_room(@pieces, other.pieces, stamp, coconut, patch)
+    }
+
     if trial.place(stamp, Spot { coconut, patch }) {
       if trial.arranged(coconut, waiting[1..]) is some(after) { return after }
     }
   }
 
   none
+}
+
+// Whether `other` adds the waiting stamps to a coconut, without shifting any that it has. They
+// have to be different stamps that aren't on it yet.
+spec fn completes(other: Board, board: Board, coconut: Int, waiting: [Size]) -> Bool {
+  is_same_puzzle(other, board)
+    and (every i in 0..board.pieces.size {
+      if board.pieces[i].holder() == coconut { other.pieces[i].spot == board.pieces[i].spot }
+    })
+    and every at, stamp in waiting {
+      stamp < board.pieces.size
+        and board.pieces[stamp].holder() != coconut
+        and other.pieces[stamp].holder() == coconut
+        and every earlier in 0..at { waiting[earlier] != stamp }
+    }
+}
+
+// A patch that holds some stamps and one extra had room for the extra one.
+proof fn leaves_room(fewer: [Piece], more: [Piece], extra: Int, coconut: Int, patch: Int) {
+  require fewer.size == more.size and extra >= 0
+  require every i in 0..fewer.size {
+    fewer[i].stamp == more[i].stamp
+      and (fewer[i].holder() != coconut or fewer[i].spot == more[i].spot)
+  }
+
+  require extra >= fewer.size
+    or (fewer[extra].holder() != coconut
+      and more[extra].spot is some(spot)
+      and spot.coconut == coconut
+      and spot.patch == patch)
+  claim covered(fewer, coconut, patch)
+      + (if extra < fewer.size { Int(fewer[extra].stamp.size) } else { 0 })
+    <= covered(more, coconut, patch)
+
+  if fewer.size > 0 {
+    leaves_room(fewer[..fewer.size - 1], more[..more.size - 1], extra, coconut, patch)
+  }
 }
 
 // The positions of all the stamps.
@@ -159,6 +225,11 @@ pub fn Board.stick(edit self, coconut: Size, stamps: [Size]) -> Bool {
     }
   }
 
+  // Stamps that can fit are never refused.
+  claim every other: Board {
+    if shows_room(other, old self, coconut, stamps) { result }
+  }
+
   arriving = @stamps().filter(stamp => stamps.has(stamp) and @pieces[stamp].holder() != coconut)
   if @arranged(coconut, arriving) is some(after) {
     self = after
@@ -168,6 +239,14 @@ pub fn Board.stick(edit self, coconut: Size, stamps: [Size]) -> Bool {
   load = @stamps_on(coconut) + arriving
   var bare = copy self
   bare.peel(load)
+  prove every i in 0..load.size {
+    every j in 0..i { load[i] != load[j] }
+  }
+
+  prove every other: Board {
+    if shows_room(other, self, coconut, stamps) { completes(other, bare, coconut, load) }
+  }
+
   self = bare.arranged(coconut, load) else return false
   true
 }
