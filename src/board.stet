@@ -280,6 +280,33 @@ spec fn postage_on_first(board: Board, count: Int) -> Int {
   postage_on_first(board, count - 1) + stuck_on(board, count - 1).sum(piece => piece.stamp.value)
 }
 
+// A coconut's stamps take up no more than all of its patches.
+pub proof fn load_fits_the_husk(board: Board, coconut: Size) {
+  require coconut < board.coconuts.size
+
+  spec patches = board.coconuts[coconut].patches
+  claim board.pieces.sum(piece => if piece.holder() == coconut { piece.stamp.size } else { 0 })
+    <= patches.sum()
+
+  first_patches_hold(board, coconut, patches.size)
+}
+
+proof fn first_patches_hold(board: Board, coconut: Size, count: Int) {
+  require coconut < board.coconuts.size and 0 <= count <= board.coconuts[coconut].patches.size
+  claim board.pieces.sum(piece => {
+    if piece.spot is some(spot) and spot.coconut == coconut and spot.patch < count {
+      piece.stamp.size
+    } else {
+      0
+    }
+  }) <= board.coconuts[coconut].patches[..count].sum()
+
+  if count > 0 {
+    first_patches_hold(board, coconut, count - 1)
+    prove covered(board.pieces, coconut, count - 1) <= board.coconuts[coconut].patches[count - 1]
+  }
+}
+
 // The post office doesn't care which patch a stamp is on.
 pub proof fn patches_are_ignored(a: Board, b: Board) {
   require is_same_puzzle(a, b)

@@ -1,6 +1,8 @@
 // Solves a puzzle as a person could, with no guessing: list each coconut's ways to pay, find a
 // stamp that one coconut can't do without, and cross off the other coconuts' ways that use it.
-import ./board { Board }
+part proofs/solver
+
+import ./board { Board, is_same_puzzle, load_fits_the_husk, shows_room }
 
 // A set of stamps that fits on a coconut and pays for it exactly.
 pub type Way = List<Size>
@@ -14,9 +16,28 @@ pub data Solution {
   dead_ends: Int,
 }
 
+// Whether `other` is this puzzle with a coconut paid for.
+spec fn pays(other: Board, board: Board, coconut: Size) -> Bool {
+  is_same_puzzle(other, board) and coconut < other.coconuts.size and other.is_accepted(coconut)
+}
+
+// Whether a way has just the stamps that a coconut carries, among the first `count` stamps.
+spec fn agrees(way: [Size], other: Board, coconut: Size, count: Int) -> Bool {
+  count <= other.pieces.size
+    and every i in 0..count { way.has(i) == (other.pieces[i].holder() == coconut) }
+}
+
+// Whether the stamps that a coconut carries are one of these ways.
+spec fn is_listed(ways: [Way], other: Board, coconut: Size) -> Bool {
+  any way in ways { agrees(way, other, coconut, other.pieces.size) }
+}
+
 // Every way to pay for a coconut from a full drawer, ignoring the other coconuts.
 pub fn ways_to_pay(board: Board, coconut: Size) -> List<Way> {
   require coconut < board.coconuts.size and board.pieces.all(piece => piece.spot is none)
+  claim every other: Board {
+    if pays(other, board, coconut) { is_listed(result, other, coconut) }
+  }
 
   var ways = List<Way>(), chosen = List<Size>()
   extend_way(board, coconut, edit chosen, edit ways)
@@ -25,11 +46,37 @@ pub fn ways_to_pay(board: Board, coconut: Size) -> List<Way> {
 
 // Adds each way that's made of the chosen stamps and any that come after them in the drawer.
 fn extend_way(board: Board, coconut: Size, edit chosen: Way, edit ways: List<Way>) {
+  proved require coconut < board.coconuts.size and board.pieces.all(piece => piece.spot is none)
+  proved require is_rising(chosen, board.pieces.size)
+  claim chosen == old chosen and (old ways).is_prefix_of(ways)
+  claim every other: Board {
+    if pays(other, board, coconut) and agrees(chosen, other, coconut, after(chosen)) {
+      is_listed(ways, other, coconut)
+    }
+  }
+
   value = chosen.sum(stamp => board.pieces[stamp].stamp.value)
   size = chosen.sum(stamp => board.pieces[stamp].stamp.size)
+  prove every other: Board {
+    if pays(other, board, coconut) and agrees(chosen, other, coconut, after(chosen)) {
+      value <= board.rates.top_price and size <= board.coconuts[coconut].patches.sum()
+    }
+  } by {
+    part_of_a_payment(board, other, coconut, chosen)
+  }
+
   if value > board.rates.top_price or size > board.coconuts[coconut].patches.sum() { return }
 
   grams = chosen.sum(stamp => board.pieces[stamp].stamp.grams)
+  prove every other: Board {
+    if pays(other, board, coconut) and agrees(chosen, other, coconut, board.pieces.size) {
+      value == board.rates.price(board.coconuts[coconut].grams + grams)
+        and shows_room(other, board, coconut, chosen)
+    }
+  } by {
+    whole_payment(board, other, coconut, chosen)
+  }
+
   if value == board.rates.price(board.coconuts[coconut].grams + grams) {
     var trial = copy board
     if trial.stick(coconut, chosen) { ways.push(chosen) }
@@ -38,6 +85,15 @@ fn extend_way(board: Board, coconut: Size, edit chosen: Way, edit ways: List<Way
   // An exact set goes on too, since one more stamp may tip it into a band that it pays exactly.
   first = if chosen.last() is some(last) { last + 1 } else { 0 }
   for stamp in first..board.pieces.size {
+    invariant chosen == old chosen and (old ways).is_prefix_of(ways)
+    invariant every other: Board {
+      if pays(other, board, coconut) and agrees(chosen, other, coconut, first) {
+        is_listed(ways, other, coconut)
+          or (agrees(chosen, other, coconut, stamp)
+            and not agrees(chosen, other, coconut, board.pieces.size))
+      }
+    }
+
     chosen.push(stamp)
     extend_way(board, coconut, edit chosen, edit ways)
     _ = chosen.pop()

@@ -1,0 +1,62 @@
+// Why the solver misses no way to pay.
+part of solver
+
+// Where the drawer goes on after the chosen stamps.
+spec fn after(chosen: [Size]) -> Int {
+  if chosen.size == 0 { 0 } else { chosen[chosen.size - 1] + 1 }
+}
+
+// Whether the chosen stamps are among the first `count`, in the drawer's order and with no repeats.
+spec fn is_rising(chosen: [Size], count: Int) -> Bool {
+  every i in 0..chosen.size {
+    chosen[i] < count and every j in 0..i { chosen[j] < chosen[i] }
+  }
+}
+
+// The solver adds up a list of stamps, and the board adds up the stamps that are on a coconut.
+proof fn totals_agree(board: Board, other: Board, coconut: Size, chosen: [Size], count: Int) {
+  require is_same_puzzle(other, board) and count >= 0
+  require is_rising(chosen, count) and agrees(chosen, other, coconut, count)
+
+  spec seen = other.pieces[..count]
+  claim chosen.sum(stamp => board.pieces[stamp].stamp.value)
+    == seen.sum(piece => if piece.holder() == coconut { piece.stamp.value } else { 0 })
+  claim chosen.sum(stamp => board.pieces[stamp].stamp.size)
+    == seen.sum(piece => if piece.holder() == coconut { piece.stamp.size } else { 0 })
+  claim chosen.sum(stamp => board.pieces[stamp].stamp.grams)
+    == seen.sum(piece => if piece.holder() == coconut { piece.stamp.grams } else { 0 })
+
+  decreases count
+
+  if count > 0 {
+    if after(chosen) == count {
+      totals_agree(board, other, coconut, chosen[..chosen.size - 1], count - 1)
+    } else {
+      totals_agree(board, other, coconut, chosen, count - 1)
+    }
+  }
+}
+
+// The search never gives up on the start of a real payment as too dear or too big.
+proof fn part_of_a_payment(board: Board, other: Board, coconut: Size, chosen: [Size]) {
+  require pays(other, board, coconut)
+  require is_rising(chosen, board.pieces.size) and agrees(chosen, other, coconut, after(chosen))
+  claim chosen.sum(stamp => board.pieces[stamp].stamp.value) <= board.rates.top_price
+  claim chosen.sum(stamp => board.pieces[stamp].stamp.size) <= board.coconuts[coconut].patches.sum()
+
+  totals_agree(board, other, coconut, chosen, after(chosen))
+  load_fits_the_husk(other, coconut)
+}
+
+// The search knows a real payment when it has all of it.
+proof fn whole_payment(board: Board, other: Board, coconut: Size, chosen: [Size]) {
+  require pays(other, board, coconut)
+  require is_rising(chosen, board.pieces.size) and agrees(chosen, other, coconut, board.pieces.size)
+
+  spec grams = board.coconuts[coconut].grams + chosen.sum(stamp => board.pieces[stamp].stamp.grams)
+  claim chosen.sum(stamp => board.pieces[stamp].stamp.value) == other.paid(coconut)
+  claim grams == other.weight(coconut)
+
+  totals_agree(board, other, coconut, chosen, board.pieces.size)
+  prove other.pieces[..board.pieces.size] == other.pieces
+}
