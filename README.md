@@ -51,6 +51,7 @@ Each dotted row is a patch, with its size beside it. Stamps can share a patch if
   way at all to arrange them, and the ones that the coconut has, on its patches.
 - Sticking and peeling change the coconut of just the stamps that they're given, and a line that's
   refused changes nothing.
+- Every deal has just one answer: any way to finish it has the same stamps on the same coconuts.
 - There's a hint until the deal is finished, and it agrees with the deal's answer. If a coconut has a
   stamp that another needs, the hint is about such a stamp.
 
@@ -59,7 +60,6 @@ Every deal can be finished. The dealer plays its answer by the player's own move
 the deal, and it's proved that no deal skips that check.
 
 ## What's only tested
-- The dealer always comes up with a deal, and each has just one answer, so a hint never steers you
-  from another. Two separate exhaustive searches check a few hundred deals.
+- The dealer always comes up with a deal.
 - Doing what the hints say finishes the deal, after random moves.
 - Reading commands, drawing the board, and the wording of hints and remarks.

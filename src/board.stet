@@ -45,6 +45,11 @@ pub spec fn is_same_puzzle(a: Board, b: Board) -> Bool {
     and every i in 0..a.pieces.size { a.pieces[i].stamp == b.pieces[i].stamp }
 }
 
+// Whether `other` is a way to finish the puzzle.
+pub spec fn is_answer(other: Board, puzzle: Board) -> Bool {
+  is_same_puzzle(other, puzzle) and other.is_finished()
+}
+
 // The stamps that are on a coconut, for claims.
 pub spec fn stuck_on(board: Board, coconut: Int) -> [Piece] {
   board.pieces.filter(piece => piece.spot is some(spot) and spot.coconut == coconut)

@@ -1,6 +1,6 @@
-// A puzzle that's known to have an answer.
-import ./board { Board, is_same_puzzle }
-import ./solver { Solution }
+// A puzzle that's known to have exactly one answer.
+import ./board { Board, is_answer, is_same_puzzle }
+import ./solver { Solution, answers_are_alike, leaves_no_choice }
 
 pub type Deal {
   pub readonly start: Board,
@@ -11,10 +11,17 @@ pub type Deal {
   // Every deal can be finished from the drawer provided.
   claim @start.pieces.all(piece => piece.spot is none)
   claim is_same_puzzle(@answer, @start) and @answer.is_finished()
+  // There's no other answer: any way to finish has the same stamps on the same coconuts.
+  claim every other: Board {
+    if is_answer(other, @start) {
+      every i in 0..other.pieces.size { other.pieces[i].holder() == @answer.pieces[i].holder() }
+    }
+  }
 
 // Plays a solution by the player's own moves, and makes a deal only if that finishes the puzzle.
 pub fn Deal.checked(start: Board, solution: Solution) -> Deal? {
   require start.pieces.all(piece => piece.spot is none)
+  proved require leaves_no_choice(solution.loads, start)
 
   var answer = copy start
   for coconut, load in solution.loads {
@@ -23,5 +30,13 @@ pub fn Deal.checked(start: Board, solution: Solution) -> Deal? {
   }
 
   if not answer.is_finished() { return none }
+  prove every other: Board {
+    if is_answer(other, start) {
+      every i in 0..other.pieces.size { other.pieces[i].holder() == answer.pieces[i].holder() }
+    }
+  } by {
+    answers_are_alike(solution.loads, start, other, answer)
+  }
+
   Deal { start, answer, order: solution.order }
 }

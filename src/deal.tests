@@ -1,5 +1,6 @@
 import ./sample
 
+// These loads don't come from the solver, so that the check can be tried on wrong ones.
 fn with_loads(take loads: List<List<Size>>) -> Deal? {
   Deal.checked(sample.board(), Solution { loads, order: [], dead_ends: 0 })
 }

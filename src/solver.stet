@@ -2,7 +2,7 @@
 // stamp that one coconut can't do without, and cross off the other coconuts' ways that use it.
 part proofs/solver
 
-import ./board { Board, is_same_puzzle, load_fits_the_husk, shows_room }
+import ./board { Board, is_answer, is_same_puzzle, load_fits_the_husk, shows_room }
 
 // A set of stamps that fits on a coconut and pays for it exactly.
 pub type Way = List<Size>
@@ -24,12 +24,31 @@ spec fn pays(other: Board, board: Board, coconut: Size) -> Bool {
 // Whether a way has just the stamps that a coconut carries, among the first `count` stamps.
 spec fn agrees(way: [Size], other: Board, coconut: Size, count: Int) -> Bool {
   count <= other.pieces.size
+    and way.all(stamp => stamp < other.pieces.size)
     and every i in 0..count { way.has(i) == (other.pieces[i].holder() == coconut) }
 }
 
 // Whether the stamps that a coconut carries are one of these ways.
 spec fn is_listed(ways: [Way], other: Board, coconut: Size) -> Bool {
   any way in ways { agrees(way, other, coconut, other.pieces.size) }
+}
+
+// Whether every answer to the puzzle gives each coconut just its load.
+pub spec fn leaves_no_choice(loads: [Way], board: Board) -> Bool {
+  loads.size == board.coconuts.size and every other: Board {
+    if is_answer(other, board) {
+      every coconut in 0..loads.size { agrees(loads[coconut], other, coconut, other.pieces.size) }
+    }
+  }
+}
+
+// Whether no answer to the puzzle has been crossed off.
+spec fn keeps_every_answer(ways: [List<Way>], board: Board) -> Bool {
+  ways.size == board.coconuts.size and every other: Board {
+    if is_answer(other, board) {
+      every coconut in 0..ways.size { is_listed(ways[coconut], other, coconut) }
+    }
+  }
 }
 
 // Every way to pay for a coconut from a full drawer, ignoring the other coconuts.
@@ -103,13 +122,26 @@ fn extend_way(board: Board, coconut: Size, edit chosen: Way, edit ways: List<Way
 // Returns none unless crossing off leaves each coconut exactly one way. Nothing that's crossed off
 // could be part of an answer, so a puzzle that's solved here has no other answer.
 pub fn solve(board: Board) -> Solution? {
+  proved require board.pieces.all(piece => piece.spot is none)
+  claim if result is some(solution) { leaves_no_choice(solution.loads, board) }
+
   var ways = List.filled_by(board.coconuts.size, coconut => ways_to_pay(board, coconut))
   dead_ends = ways.sum(left => left.size - 1)
 
   var order = List<Size>()
   while next_need(ways, order) is some((coconut, stamp)) {
+    invariant keeps_every_answer(ways, board)
+
+    prove every answer: Board {
+      if is_answer(answer, board) {
+        stamp < answer.pieces.size and answer.pieces[stamp].holder() == coconut
+      }
+    }
+
     order.push(stamp)
     for other in 0..ways.size {
+      invariant keeps_every_answer(ways, board)
+
       if other != coconut { ways[other].retain(way => not way.has(stamp)) }
     }
   }
@@ -121,6 +153,10 @@ pub fn solve(board: Board) -> Solution? {
 // Finds a coconut with a stamp that's in all of its ways and isn't known yet. The coconut with the
 // fewest ways comes first, as that's the easiest to see, and then its dearest stamp.
 fn next_need(ways: [List<Way>], known: [Size]) -> (Size, Size)? {
+  claim if result is some((coconut, stamp)) {
+    coconut < ways.size and ways[coconut].all(way => way.has(stamp))
+  }
+
   for coconut in List.filled_by(ways.size, i => Size(i)).sorted_by(i => ways[i].size) {
     first = ways[coconut].first() else return none
     needed = first.last_where(stamp => {
@@ -131,4 +167,27 @@ fn next_need(ways: [List<Way>], known: [Size]) -> (Size, Size)? {
   }
 
   none
+}
+
+// If the loads leave no choice, any two answers have the same stamps on the same coconuts.
+pub proof fn answers_are_alike(loads: [Way], board: Board, a: Board, b: Board) {
+  require leaves_no_choice(loads, board) and is_answer(a, board) and is_answer(b, board)
+  claim every i in 0..a.pieces.size { a.pieces[i].holder() == b.pieces[i].holder() }
+
+  prove every coconut in 0..loads.size {
+    agrees(loads[coconut], a, coconut, a.pieces.size)
+      and agrees(loads[coconut], b, coconut, a.pieces.size)
+  }
+
+  prove every i in 0..a.pieces.size {
+    if a.pieces[i].spot is some(spot) {
+      loads[spot.coconut].has(i) and b.pieces[i].holder() == spot.coconut
+    }
+  }
+
+  prove every i in 0..a.pieces.size {
+    if b.pieces[i].spot is some(spot) {
+      loads[spot.coconut].has(i) and a.pieces[i].holder() == spot.coconut
+    }
+  }
 }
