@@ -52,8 +52,11 @@ Each dotted row is a patch, with its size beside it. Stamps can share a patch if
 - Sticking and peeling change the coconut of just the stamps that they're given, and a line that's
   refused changes nothing.
 - Every deal has just one answer: any way to finish it has the same stamps on the same coconuts.
-- There's a hint until the deal is finished, and it agrees with the deal's answer. If a coconut has a
-  stamp that another needs, the hint is about such a stamp.
+- There's a hint until the deal is finished, and it never misleads: the stamp is out of place, and
+  belongs where the hint has it in any answer. It's about a stamp on the wrong coconut if there is
+  one, and about one in the drawer only if no spare is stuck on.
+- From any position, there's room to do what each hint asks, and doing so finishes the deal within
+  two hints for each stamp.
 
 ## What's checked as it runs
 Every deal can be finished. The dealer plays its answer by the player's own moves before it offers
@@ -61,5 +64,4 @@ the deal, and it's proved that no deal skips that check.
 
 ## What's only tested
 - The dealer always comes up with a deal.
-- Doing what the hints say finishes the deal, after random moves.
 - Reading commands, drawing the board, and the wording of hints and remarks.

@@ -1,5 +1,7 @@
 // Chooses the stamp to point out.
-import ./board { Board, is_same_puzzle, patches_are_ignored }
+part proofs/hints
+
+import ./board { Board, Piece, is_answer, is_same_puzzle, patches_are_ignored, shows_room }
 import ./deal { Deal }
 
 // A stamp that's out of place, the coconut that has it and the coconut that needs it.
@@ -14,7 +16,7 @@ pub fn next(deal: Deal, board: Board) -> Hint? {
   proved require is_same_puzzle(board, deal.start)
 
   // There's a hint until the deal is finished.
-  claim if result is none { board.is_finished() }
+  claim (result is none) == board.is_finished()
 
   // A hint is true of the board and of the deal's answer, and always asks for a change.
   claim if result is some(hint) {
@@ -33,6 +35,20 @@ pub fn next(deal: Deal, board: Board) -> Hint? {
     }
   }
 
+  // A stamp in the drawer is named only once every stamp that's stuck is on the right coconut.
+  claim if result is some(hint) and hint.held_by is none {
+    every i in 0..board.pieces.size {
+      board.pieces[i].holder() is none or board.pieces[i].holder() == deal.answer.pieces[i].holder()
+    }
+  }
+
+  // A hint never misleads: however the deal is finished, the stamp ends up where the hint says.
+  claim every other: Board {
+    if is_answer(other, board) and result is some(hint) {
+      other.pieces[hint.stamp].holder() == hint.needed_by
+    }
+  }
+
   var best: Hint? = none
   for stamp, piece in board.pieces {
     hint = Hint { stamp, held_by: piece.holder(), needed_by: deal.answer.pieces[stamp].holder() }
@@ -42,6 +58,11 @@ pub fn next(deal: Deal, board: Board) -> Hint? {
   }
 
   prove if best is none { board.is_finished() } by { patches_are_ignored(board, deal.answer) }
+  prove if board.is_finished() { is_answer(board, deal.start) }
+  prove every other: Board {
+    if is_answer(other, board) { is_answer(other, deal.start) }
+  }
+
   best
 }
 
