@@ -49,8 +49,11 @@ Each dotted row is a patch, with its size beside it. Stamps can share a patch if
 - No stamp pays twice or goes missing: the coconuts and the drawer always add up to what was dealt.
 - No patch holds more than it has room for. Stamps are refused for lack of room only if there's no
   way at all to arrange them, and the ones that the coconut has, on its patches.
-- Sticking and peeling change the coconut of just the stamps that they're given, and a line that's
-  refused changes nothing.
+- Once a line has been read as a command, it does just that. Sticking and peeling change the coconut
+  of just the stamps that they name, `hint` only adds to the count of hints, `look` and `help` change
+  nothing, `new` starts afresh, and only `quit` says goodbye.
+- A line that's refused changes nothing. A command is refused only for lack of room, or because it's
+  a stick, a peel or a hint after the deal is finished.
 - Every deal has just one answer: any way to finish it has the same stamps on the same coconuts.
 - There's a hint until the deal is finished, and it never misleads: the stamp is out of place, and
   belongs where the hint has it in any answer. It's about a stamp on the wrong coconut if there is

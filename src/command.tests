@@ -12,6 +12,13 @@ fn complaint(line: Str) -> Text {
   "none"
 }
 
+test "each word that stands alone is its own command" {
+  expect parsed(each("look", "", "  ", "LOOK")) == :look
+  expect parsed(each("hint", "h")) == :hint
+  expect parsed(each("help", "?")) == :help
+  expect parsed(each("quit", "exit", "q")) == :quit
+}
+
 test "sticking can be spelled many ways" {
   line = each("b 5 15", "stick 5c and 15c on B", "  S B 5, 15 ", "5+15 b", "put 5 15 on b")
   expect parsed(line) == :stick(1, [0, 3])

@@ -1,5 +1,5 @@
 // A deal being played, and what the clerk says to each line.
-import ./board { Board, is_same_puzzle }
+import ./board { Board, is_same_puzzle, shows_room }
 import ./command { Command, Mistake }
 import ./deal { Deal }
 import ./dealer { Level, Number }
@@ -30,6 +30,10 @@ pub type Game { level: Level, number: Number, deal: Deal, board: Board, hints_ta
   claim is_same_puzzle(@board, @deal.start)
 
 pub fn Game.new(level: Level, number: Number) -> Game {
+  claim result.level == level and result.number == number and result.hints_taken == 0
+  claim identical(result.deal, dealer.deal(level, number))
+  claim identical(result.board, result.deal.start)
+
   dealt = dealer.deal(level, number)
   Game { level, number, board: dealt.start, deal: dealt }
 }
@@ -44,9 +48,66 @@ pub fn Game.opening(self) -> Text {
   @screen("To stick the {example}c on coconut A, type: A {example}. For more, type help.")
 }
 
+// Whether `after` is the same game, but with these stamps on that coconut, or in the drawer if it's
+// none. Every other stamp is on the coconut that it was on.
+spec fn has_moved(after: Game, before: Game, stamps: [Size], to: Size?) -> Bool {
+  after.level == before.level
+    and after.number == before.number
+    and after.hints_taken == before.hints_taken
+    and identical(after.deal, before.deal)
+    and after.board.pieces.size == before.board.pieces.size
+    and every i, piece in before.board.pieces {
+      after.board.pieces[i].holder() == if stamps.has(i) { to } else { piece.holder() }
+    }
+}
+
+spec fn has_counted_a_hint(after: Game, before: Game) -> Bool {
+  after.hints_taken == before.hints_taken + 1
+    and identical(after, Game { ..before, hints_taken: after.hints_taken })
+}
+
+spec fn has_no_room(board: Board, coconut: Size, stamps: [Size]) -> Bool {
+  every other: Board { not shows_room(other, board, coconut, stamps) }
+}
+
 pub fn Game.respond(edit self, line: Str) -> Reply fails Mistake {
-  // A line that's refused changes nothing.
-  claim if fails { identical(self, old self) }
+  spec before = old self
+  spec is_posted = before.board.is_finished()
+
+  // A line that's refused changes nothing, and one that's mistyped is refused.
+  claim if fails { identical(self, before) }
+  claim if succeeds { command.parse(line, before.board) returns _ }
+
+  // Sticking moves just the stamps that are named, and is refused only if they can't fit.
+  claim if command.parse(line, before.board) returns :stick(coconut, stamps) {
+    if succeeds {
+      not is_posted and has_moved(self, before, stamps, coconut)
+    } else {
+      is_posted or has_no_room(before.board, coconut, stamps)
+    }
+  }
+
+  claim if command.parse(line, before.board) returns :peel(stamps) {
+    if is_posted { fails } else { succeeds and has_moved(self, before, stamps, none) }
+  }
+
+  // A hint is counted, and moves nothing.
+  claim if command.parse(line, before.board) returns :hint {
+    if is_posted { fails } else { succeeds and has_counted_a_hint(self, before) }
+  }
+
+  claim if command.parse(line, before.board) returns :new(level, number) {
+    succeeds and identical(self, Game(level else before.level, number else @number))
+  }
+
+  claim if command.parse(line, before.board) returns asked and asked is :look | :help | :quit {
+    succeeds and identical(self, before)
+  }
+
+  // Only quitting ends the game.
+  claim if succeeds and command.parse(line, before.board) returns asked {
+    (result is :goodbye) == (asked is :quit)
+  }
 
   match command.parse(line, @board) {
     :stick(coconut, stamps) => :say(@stick(coconut, stamps))
@@ -70,6 +131,10 @@ fn Game.refuse_if_posted(self) {
 
 fn Game.stick(edit self, coconut: Size, stamps: [Size]) -> Text {
   claim if fails { identical(self, old self) }
+  claim if fails { @board.is_finished() or has_no_room(@board, coconut, stamps) }
+  claim if succeeds {
+    not (old self).board.is_finished() and has_moved(self, old self, stamps, coconut)
+  }
 
   @refuse_if_posted()
   before = copy @board

@@ -45,6 +45,19 @@ test "stamps that don't all fit are all refused" {
   expect game.board == before
 }
 
+test "look and help change nothing, and a hint only counts itself" {
+  var game = sample_game()
+  _ = game.remark("a 5 8")
+  _ = game.remark("b 19")
+  before = copy game
+  expect game.respond(each("look", "")) == :say(game.screen("0 of 2 coconuts accepted."))
+  expect game.respond("help") == :say("{rules}\n\n{commands}")
+  expect game == before
+
+  _ = game.remark("hint")
+  expect game == Game { ..before, hints_taken: 1 }
+}
+
 test "a hint puts a stamp that another coconut needs before a spare, and the drawer last" {
   var game = sample_game()
   _ = game.remark("a 5 8")
