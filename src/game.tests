@@ -79,9 +79,54 @@ test "a new deal starts afresh, and keeps the level unless it's given one" {
   expect game == Game(:hard, 8)
 }
 
+test "one hint is counted in the singular" {
+  var game = sample_game()
+  for line in ["hint", "a 12 15"] { _ = game.remark(line) }
+  expect game.remark("b 8 19").contains("You took 1 hint.")
+}
+
+test "remarks name the right coconut, and count all that are accepted" {
+  var game = Game(:hard, 1 << 40)
+  expect game.opening().starts_with("\n=== hard deal 1099511627776 ===\n")
+  for coconut, letter in ["A", "B", "C"] {
+    load = game.deal.answer.stamps_on(coconut).map(i => "{game.board.pieces[i].stamp.value}")
+    expect game.remark("{letter} {load.join(" ")}")
+      .ends_with("{coconut + 1} of 4 coconuts accepted.")
+    expect game.remark("{letter} {load[0]}").starts_with("The {load[0]}c was already on {letter}.")
+  }
+
+  smallest = game.deal.answer.pieces
+      .filter(piece => piece.holder() == 2)
+      .min_by(piece => piece.stamp.size)
+    else panic("C has stamps")
+  value = smallest.stamp.value
+  expect game.remark("D {value}").starts_with("The {value}c came off C.")
+}
+
+// Every hint that would be true just now, in the clerk's words.
+fn true_hints(game: Game) -> List<Text> {
+  letters = ["A", "B", "C", "D"]
+  game.board.stamps().filter_map(i => {
+    stamp = "{game.board.pieces[i].stamp.value}c"
+    match (game.board.pieces[i].spot?.coconut, game.deal.answer.pieces[i].spot?.coconut) {
+      (some(has), some(needs)) if has != needs =>
+        "Peel the {stamp} off {letters[has]}: {letters[needs]} needs it."
+      (some(has), none) => "Peel the {stamp} off {letters[has]}: it's a spare."
+      (none, some(needs)) => "Save the {stamp} for {letters[needs]}, which needs it."
+      else => none
+    }
+  })
+}
+
+test "a spare is hinted off whichever coconut has it" {
+  var game = sample_game()
+  _ = game.remark("b 5")
+  expect game.remark("hint") == "Peel the 5c off B: it's a spare."
+}
+
 type Move = stick(coconut: u8, stamp: u8) | peel(stamp: u8)
 
-test "after any moves, doing what the hints say finishes the deal" (
+test "after any moves, what the hints say is true, and doing it finishes the deal" (
   level: Level,
   number: u8,
   moves: List<Move>,
@@ -101,9 +146,11 @@ test "after any moves, doing what the hints say finishes the deal" (
   // At worst, each stamp comes off once and goes on once.
   for _ in 0..2 * values.size {
     if game.board.is_finished() { break }
-    hint = game.remark("hint").replace(",", "")
+    hint = game.remark("hint")
+    expect true_hints(game).has(hint)
+
     before = copy game.board
-    _ = game.remark(match hint.words().list()[..] {
+    _ = game.remark(match hint.replace(",", "").words().list()[..] {
       ["Peel", "the", stamp, ..] => "peel {stamp}"
       ["Save", "the", stamp, "for", coconut, ..] => "{coconut} {stamp}"
       else => panic("an unknown hint: {hint}")
