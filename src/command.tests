@@ -24,6 +24,22 @@ test "sticking can be spelled many ways" {
   expect parsed(line) == :stick(1, [0, 3])
 }
 
+test "small words are ignored" {
+  word = each("on", "onto", "to", "from", "off", "and", "the")
+  expect parsed("5 {word} b") == :stick(1, [0])
+}
+
+test "a stamp is named by its own value and no other" {
+  values = [5, 8, 12, 15, 19]
+  for value in 0..300 {
+    if values.find(value) is some(stamp) {
+      expect parsed("a {value}") == :stick(0, [stamp])
+    } else {
+      expect complaint("a {value}") == "There's no {value}c stamp."
+    }
+  }
+}
+
 test "peeling takes stamps, coconuts or all" {
   expect parsed("peel 19 8 8") == :peel([4, 1])
   expect parsed("peel 8 off A") == :peel([1])
@@ -34,6 +50,7 @@ test "peeling takes stamps, coconuts or all" {
 
 test "new takes a level and a number, or neither" {
   expect parsed("new") == :new(none, none)
+  expect parsed("new 0") == :new(none, 0)
   expect parsed(each("new hard 7", "new 7 HARD", "new hard deal 7")) == :new(:hard, 7)
   expect complaint(each("new -1", "new 1 2", "new easy hard", "new 9223372036854775808"))
     .starts_with("New takes")
@@ -51,8 +68,9 @@ test "a mistake says what's wrong" {
 }
 
 test "nonsense points to the help" {
-  expect complaint(each("dance", "a -5", "a 99999999999999999999999", "é", "quit now"))
-    == "I didn't follow that. Type help to see the commands."
+  expect complaint(
+    each("dance", "a -5", "a 99999999999999999999999", "é", "quit now", "peel all 8")
+  ) == "I didn't follow that. Type help to see the commands."
 }
 
 test "no line panics" (line: Text) { _ = complaint(line) }

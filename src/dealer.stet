@@ -25,7 +25,11 @@ const most_slack = 2
 pub type Number = Int where it >= 0
 
 // Any number makes a deal, but a short one is easier to pass on to a friend.
-pub fn random_number() -> Number { 1 + Random.below(99_999) }
+pub fn random_number() -> Number {
+  claim 1 <= result <= 99_999
+
+  1 + Random.below(99_999)
+}
 
 pub fn deal(level: Level, number: Number) -> Deal {
   var rng = random.stream(number, Int(level))

@@ -38,6 +38,23 @@ test "new with no number draws a deal at the same level" with scenarios {
   })
 }
 
+// The heading of each board that was shown.
+fn headings(output: Str) -> List<Text> {
+  output.lines().filter(line => line.starts_with("===")).map(line => Text(line))
+}
+
+test "with no options, each run draws its own normal deal, and so does each new" with scenarios {
+  with_game(() => {
+    var shown = List<Text>()
+    for _ in 0..2 {
+      shown.append(headings(run_command("", input: "new\nnew\n").stdout))
+    }
+
+    expect shown.all(heading => heading.starts_with("=== normal deal "))
+    expect Set.of(shown).size == 6
+  })
+}
+
 test "the README's example ends as the README shows" with scenarios {
   expect readme.contains("tmp/main --level easy --deal 3 ")
   (_, some(rest)) = readme.cut_text("type `A 8`, `B 10 26` and `hint`:\n")
