@@ -46,6 +46,10 @@ proof fn part_of_a_payment(board: Board, other: Board, coconut: Size, chosen: [S
 
   totals_agree(board, other, coconut, chosen, after(chosen))
   load_fits_the_husk(other, coconut)
+
+  // The chosen stamps are worth no more than the whole payment, which is one of the table's prices.
+  prove chosen.sum(stamp => board.pieces[stamp].stamp.value) <= other.paid(coconut)
+  prove other.paid(coconut) == other.owed(coconut) <= board.rates.top_price
 }
 
 // The search knows a real payment when it has all of it.
