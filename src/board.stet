@@ -145,6 +145,7 @@ fn Board.arranged(self, coconut: Size, waiting: [Size]) -> Board? {
 
   stamp = waiting.first() else return self
   for patch in 0..@coconuts[coconut].patches.size {
+    // An arrangement with the stamp on an earlier patch would have been found by now.
     invariant every other: Board {
       if completes(other, self, coconut, waiting) {
         other.pieces[stamp].spot is some(spot) and spot.patch >= patch
@@ -152,16 +153,6 @@ fn Board.arranged(self, coconut: Size, waiting: [Size]) -> Board? {
     }
 
     var trial = copy self
-    prove every other: Board {
-      if completes(other, self, coconut, waiting)
-          and other.pieces[stamp].spot == Spot { coconut, patch } {
-        covered(@pieces, coconut, patch) + @pieces[stamp].stamp.size
-          <= @coconuts[coconut].patches[patch]
-      }
-    } by {
-      leaves_room(@pieces, other.pieces, stamp, coconut, patch)
-    }
-
     if trial.place(stamp, Spot { coconut, patch }) {
       if trial.arranged(coconut, waiting[1..]) is some(after) { return after }
     }
@@ -183,28 +174,6 @@ spec fn completes(other: Board, board: Board, coconut: Int, waiting: [Size]) -> 
         and other.pieces[stamp].holder() == coconut
         and every earlier in 0..at { waiting[earlier] != stamp }
     }
-}
-
-// A patch that holds some stamps and one extra had room for the extra one.
-proof fn leaves_room(fewer: [Piece], more: [Piece], extra: Int, coconut: Int, patch: Int) {
-  require fewer.size == more.size and extra >= 0
-  require every i in 0..fewer.size {
-    fewer[i].stamp == more[i].stamp
-      and (fewer[i].holder() != coconut or fewer[i].spot == more[i].spot)
-  }
-
-  require extra >= fewer.size
-    or (fewer[extra].holder() != coconut
-      and more[extra].spot is some(spot)
-      and spot.coconut == coconut
-      and spot.patch == patch)
-  claim covered(fewer, coconut, patch)
-      + (if extra < fewer.size { Int(fewer[extra].stamp.size) } else { 0 })
-    <= covered(more, coconut, patch)
-
-  if fewer.size > 0 {
-    leaves_room(fewer[..fewer.size - 1], more[..more.size - 1], extra, coconut, patch)
-  }
 }
 
 // The positions of all the stamps.
@@ -248,6 +217,7 @@ pub fn Board.stick(edit self, coconut: Size, stamps: [Size]) -> Bool {
     every j in 0..i { load[i] != load[j] }
   }
 
+  // With the coconut bare, nothing is in the way of any arrangement that fits.
   prove every other: Board {
     if shows_room(other, self, coconut, stamps) { completes(other, bare, coconut, load) }
   }
@@ -306,10 +276,7 @@ proof fn first_patches_hold(board: Board, coconut: Size, count: Int) {
     }
   }) <= board.coconuts[coconut].patches[..count].sum()
 
-  if count > 0 {
-    first_patches_hold(board, coconut, count - 1)
-    prove covered(board.pieces, coconut, count - 1) <= board.coconuts[coconut].patches[count - 1]
-  }
+  if count > 0 { first_patches_hold(board, coconut, count - 1) }
 }
 
 // The post office doesn't care which patch a stamp is on.

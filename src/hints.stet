@@ -58,11 +58,6 @@ pub fn next(deal: Deal, board: Board) -> Hint? {
   }
 
   prove if best is none { board.is_finished() } by { patches_are_ignored(board, deal.answer) }
-  prove if board.is_finished() { is_answer(board, deal.start) }
-  prove every other: Board {
-    if is_answer(other, board) { is_answer(other, deal.start) }
-  }
-
   best
 }
 

@@ -105,6 +105,8 @@ fn extend_way(board: Board, coconut: Size, edit chosen: Way, edit ways: List<Way
   first = if chosen.last() is some(last) { last + 1 } else { 0 }
   for stamp in first..board.pieces.size {
     invariant chosen == old chosen and (old ways).is_prefix_of(ways)
+
+    // A payment that starts with the chosen stamps is listed, or its next stamp is still to come.
     invariant every other: Board {
       if pays(other, board, coconut) and agrees(chosen, other, coconut, first) {
         is_listed(ways, other, coconut)
@@ -132,6 +134,7 @@ pub fn solve(board: Board) -> Solution? {
   while next_need(ways, order) is some((coconut, stamp)) {
     invariant keeps_every_answer(ways, board)
 
+    // Every answer has this stamp on this coconut, so no other coconut's way in an answer uses it.
     prove every answer: Board {
       if is_answer(answer, board) {
         stamp < answer.pieces.size and answer.pieces[stamp].holder() == coconut
@@ -140,8 +143,6 @@ pub fn solve(board: Board) -> Solution? {
 
     order.push(stamp)
     for other in 0..ways.size {
-      invariant keeps_every_answer(ways, board)
-
       if other != coconut { ways[other].retain(way => not way.has(stamp)) }
     }
   }

@@ -7,9 +7,7 @@ pub fn following_them_finishes(deal: Deal, board: Board) -> Bool {
   claim result
 
   var played = copy board
-  proof moves_are_few(board.pieces, deal.answer.pieces)
   for taken in 0..2 * board.pieces.size {
-    invariant is_same_puzzle(played, deal.start)
     invariant moves_left(played.pieces, deal.answer.pieces) + taken <= 2 * board.pieces.size
 
     hint = next(deal, played) else break

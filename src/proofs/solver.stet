@@ -62,5 +62,4 @@ proof fn whole_payment(board: Board, other: Board, coconut: Size, chosen: [Size]
   claim grams == other.weight(coconut)
 
   totals_agree(board, other, coconut, chosen, board.pieces.size)
-  prove other.pieces[..board.pieces.size] == other.pieces
 }
