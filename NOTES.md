@@ -13,10 +13,11 @@
 1. A coconut is accepted when its stamps add up exactly to the rate for its weight with those stamps
    on, and at no other time.
 2. No stamp is used twice, and none is lost.
-3. Every deal can be finished from the drawer provided.
+3. Every deal can be finished from the drawer provided, and has just one answer.
 4. No patch holds more than it has room for, and stamps that can fit are never refused.
 5. A hint never misleads me, and following the hints always finishes the deal.
 6. A move that's refused, or a line that's mistyped, changes nothing.
+7. Only the stamps that I name go on or come off a coconut. `look`, `hint` and `help` move nothing.
 
 ## Other rules
 - No two stamps in a deal have the same value, and two stamps are spare.

@@ -44,27 +44,35 @@ Each dotted row is a patch, with its size beside it. Stamps can share a patch if
 | `look`, `help`, `quit` | see the board, read the rules, or leave |
 
 ## What's proved
+The proofs run from a command, once a line has been read as one, to the state of the game. They
+don't cover reading the line or writing the reply, and don't rule out a panic or an endless search.
+
 - A coconut is accepted exactly when its stamps add up to the table's rate for its weight with those
   stamps on, and a deal is finished exactly when every coconut is accepted.
 - No stamp pays twice or goes missing: the coconuts and the drawer always add up to what was dealt.
 - No patch holds more than it has room for. Stamps are refused for lack of room only if there's no
   way at all to arrange them, and the ones that the coconut has, on its patches.
-- Once a line has been read as a command, it does just that. Sticking and peeling change the coconut
-  of just the stamps that they name, `hint` only adds to the count of hints, `look` and `help` change
-  nothing, `new` starts afresh, and only `quit` says goodbye.
+- Sticking and peeling change the coconut of just the stamps that they name. `hint` only adds to the
+  count of hints, `look` and `help` change nothing, and `new` starts afresh.
 - A line that's refused changes nothing. A command is refused only for lack of room, or because it's
   a stick, a peel or a hint after the deal is finished.
-- Every deal has just one answer: any way to finish it has the same stamps on the same coconuts.
-- There's a hint until the deal is finished, and it never misleads: the stamp is out of place, and
-  belongs where the hint has it in any answer. It's about a stamp on the wrong coconut if there is
+- No deal has a second answer: any way to finish it has the same stamps on the same coconuts.
+- There's a hint until the deal is finished, and it never misleads: its stamp is out of place, and
+  any answer has that stamp where the hint says. It's about a stamp on the wrong coconut if there is
   one, and about one in the drawer only if no spare is stuck on.
 - From any position, there's room to do what each hint asks, and doing so finishes the deal within
   two hints for each stamp.
+- When the dealer draws a deal's number, it's from 1 to 99,999.
 
 ## What's checked as it runs
 Every deal can be finished. The dealer plays its answer by the player's own moves before it offers
 the deal, and it's proved that no deal skips that check.
 
 ## What's only tested
-- The dealer always comes up with a deal.
-- Reading commands, drawing the board, and the wording of hints and remarks.
+- The dealer always comes up with a deal. It has its level's coconuts and dead ends, two spares, no
+  two stamps of one value, and a rate that the stamps' weight raises. Tests try a few hundred deals.
+- The answer can be found without guessing. The dealer offers only what its solver reaches by
+  crossing off ways to pay, and examples test that solver's steps.
+- A level and a number keep their deal from one release to the next. Tests hold over 400 deals, and
+  the example above, to what they are today.
+- Reading commands, drawing the board, putting hints and remarks into words, and the exit codes.
