@@ -79,6 +79,15 @@ test "a new deal starts afresh, and keeps the level unless it's given one" {
   expect game == Game(:hard, 8)
 }
 
+test "the example of a move is one that fits, even if the cheapest stamp doesn't" {
+  // The 2c is of size 5 here, and A's patches are of 3 and 4.
+  var game = Game(:easy, 2)
+  expect game.opening().ends_with("To stick the 4c on coconut A, type: A 4. For more, type help.")
+  expect game.remark("stick") == "Name one coconut and its stamps, as in: A 4"
+  expect game.remark("A 2").starts_with("No room on A")
+  expect game.remark("A 4").ends_with("0 of 2 coconuts accepted.")
+}
+
 test "one hint is counted in the singular" {
   var game = sample_game()
   for line in ["hint", "a 12 15"] { _ = game.remark(line) }
