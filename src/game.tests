@@ -135,6 +135,18 @@ test "a spare is hinted off whichever coconut has it" {
 
 type Move = stick(coconut: u8, stamp: u8) | peel(stamp: u8)
 
+fn Game.play(edit self, moves: [Move]) {
+  values = @board.pieces.map(piece => piece.stamp.value)
+  for move in moves {
+    _ = @remark(match move {
+      :stick(coconut, stamp) => {
+        "{view.letter(Int(coconut) % @board.coconuts.size)} {values[Int(stamp) % values.size]}"
+      }
+      :peel(stamp) => "peel {values[Int(stamp) % values.size]}"
+    })
+  }
+}
+
 test "after any moves, what the hints say is true, and doing it finishes the deal" (
   level: Level,
   number: u8,
@@ -142,18 +154,10 @@ test "after any moves, what the hints say is true, and doing it finishes the dea
 ) {
   set_time_limit(120s)
   var game = Game(level, number)
-  values = game.board.pieces.map(piece => piece.stamp.value)
-  for move in moves {
-    _ = game.remark(match move {
-      :stick(coconut, stamp) => {
-        "{view.letter(Int(coconut) % level.loads.size)} {values[Int(stamp) % values.size]}"
-      }
-      :peel(stamp) => "peel {values[Int(stamp) % values.size]}"
-    })
-  }
+  game.play(moves)
 
   // At worst, each stamp comes off once and goes on once.
-  for _ in 0..2 * values.size {
+  for _ in 0..2 * game.board.pieces.size {
     if game.board.is_finished() { break }
     hint = game.remark("hint")
     expect true_hints(game).has(hint)
@@ -169,4 +173,37 @@ test "after any moves, what the hints say is true, and doing it finishes the dea
   }
 
   expect game.board.is_finished()
+}
+
+// Types the example that some text gives, in a copy of the game, and fails if that's refused.
+fn try_example(take game: Game, text: Str, lead_in: Str) {
+  (_, some(rest)) = text.cut_text(lead_in) else panic("no example in: {text}")
+  _ = game.respond(rest.cut('.').0)
+}
+
+fn try_complaints(take game: Game) {
+  for mistyped in ["stick", "new what"] {
+    complaint = game.remark(mistyped)
+    try_example(game, complaint, "as in: ")
+  }
+}
+
+test "whatever a fresh deal gives as an example is obeyed" {
+  set_time_limit(120s)
+  level = each(Level.all)
+  for number in 0..40 {
+    game = Game(level, number)
+    try_example(game, game.opening(), "type: ")
+    try_complaints(game)
+  }
+}
+
+test "after any moves, whatever a complaint gives as an example is obeyed" (
+  number: u8,
+  moves: List<Move>,
+) {
+  set_time_limit(120s)
+  var game = Game(:normal, number)
+  game.play(moves)
+  if not game.board.is_finished() { try_complaints(game) }
 }
