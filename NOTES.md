@@ -30,6 +30,7 @@
   refused.
 - A hint names a stamp on the wrong coconut first, then a spare that's stuck on, and then a stamp in
   the drawer. It moves nothing. Hints are unlimited, and the ending says how many were taken.
+- The example of a move, in the opening and after a mistyped one, names a stamp that fits on A.
 - `new` drops the deal without asking, and keeps the level unless it's given one. Nothing is saved.
 - A deal's number is from 0 to 2^63 - 1, and a random one is from 1 to 99,999.
 - Commands ignore case, commas, plus signs and small words such as "on". A stamp is `12` or `12c`.

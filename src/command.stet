@@ -1,6 +1,7 @@
 // Reads what the player types.
 import ./board { Board }
 import ./dealer { Level, Number }
+import ./postage { Cents }
 import ./view
 
 pub type Command =
@@ -16,6 +17,16 @@ pub type Command =
 pub data Mistake { message: Text }
 
 fn mistake(message: Str) -> Mistake { Mistake { message } }
+
+// The stamp for an example of a move: the first that can be stuck on coconut A just now.
+pub fn example_stamp(board: Board) -> Cents {
+  for stamp, piece in board.pieces {
+    var trial = copy board
+    if trial.stick(0, [stamp]) { return piece.stamp.value }
+  }
+
+  panic("a coconut has room for a stamp that it has, or if it's bare, for one that it needs")
+}
 
 // The player may put these between the words that matter.
 const fillers: [Str] = ["on", "onto", "to", "from", "off", "and", "the"]
@@ -84,7 +95,7 @@ fn parse_stick(words: [Str], board: Board) -> Command {
   }
 
   if coconuts.size != 1 or stamps.is_empty() {
-    fail mistake("Name one coconut and its stamps, as in: A {board.pieces[0].stamp.value}")
+    fail mistake("Name one coconut and its stamps, as in: A {example_stamp(board)}")
   }
 
   :stick(coconuts[0], stamps)

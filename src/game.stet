@@ -44,7 +44,7 @@ fn Game.screen(self, remark: Str) -> Text {
 }
 
 pub fn Game.opening(self) -> Text {
-  example = @board.pieces[0].stamp.value
+  example = command.example_stamp(@board)
   @screen("To stick the {example}c on coconut A, type: A {example}. For more, type help.")
 }
 

@@ -178,7 +178,7 @@ test "after any moves, what the hints say is true, and doing it finishes the dea
 // Types the example that some text gives, in a copy of the game, and fails if that's refused.
 fn try_example(take game: Game, text: Str, lead_in: Str) {
   (_, some(rest)) = text.cut_text(lead_in) else panic("no example in: {text}")
-  _ = game.respond(rest.cut('.').0)
+  expect game.respond(rest.cut('.').0) is :say(_)
 }
 
 fn try_complaints(take game: Game) {
