@@ -29,6 +29,13 @@ test "small words are ignored" {
   expect parsed("5 {word} b") == :stick(1, [0])
 }
 
+test "a line that says off doesn't stick, and one that says onto doesn't peel" {
+  expect complaint(each("5 off b", "8 from B", "stick 19 off b"))
+    == "To take a stamp off, start the line with peel."
+  expect complaint(each("peel a onto b", "peel 8 from a to a"))
+    == "Peeled stamps go back in the drawer. To move one, stick it on the other coconut."
+}
+
 test "a stamp is named by its own value and no other" {
   values = [5, 8, 12, 15, 19]
   for value in 0..300 {
