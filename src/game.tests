@@ -207,3 +207,46 @@ test "after any moves, whatever a complaint gives as an example is obeyed" (
   game.play(moves)
   if not game.board.is_finished() { try_complaints(game) }
 }
+
+// Every line of up to four of these words.
+fn short_lines() -> List<Text> {
+  words = ["stick", "peel", "a", "b", "5", "8", "19", "on", "onto", "to", "off", "from"]
+  var lines: List<Text> = [""]
+  for _ in 0..4 {
+    lines = [""] + lines.flat_map(line => words.map(word => "{line} {word}"))
+  }
+
+  lines
+}
+
+// Whether what happened to the stamps is what a person would mean by these words.
+fn is_as_asked(words: [Str], before: Board, after: Board) -> Bool {
+  letters = ["a", "b"]
+  before.stamps().all(i => {
+    (was, now) = (before.pieces[i].holder(), after.pieces[i].holder())
+    is_named = words.has("{before.pieces[i].stamp.value}")
+    if was == now { return true }
+    if now is some(coconut) {
+      return is_named
+        and words.has(letters[coconut])
+        and not words.any(word => word is "peel" | "off" | "from")
+    }
+
+    (is_named or (was is some(coconut) and words.has(letters[coconut])))
+      and not words.any(word => word is "stick" | "onto" | "to")
+  })
+}
+
+test "a line that's obeyed moves stamps only in the way that its words say" {
+  set_time_limit(120s)
+  var start = sample_game()
+  for line in ["a 8 12", "b 19"] { _ = start.remark(line) }
+
+  misread = short_lines().filter(line => {
+    var game = copy start
+    _ = game.respond(line) catch _ { return false }
+    not is_as_asked(line.words().list(), start.board, game.board)
+  })
+
+  expect misread.first_items(3) == []
+}
