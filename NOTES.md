@@ -33,5 +33,7 @@
 - The example of a move, in the opening and after a mistyped one, names a stamp that fits on A.
 - `new` drops the deal without asking, and keeps the level unless it's given one. Nothing is saved.
 - A deal's number is from 0 to 2^63 - 1, and a random one is from 1 to 99,999.
-- Commands ignore case, commas, plus signs and small words such as "on". A stamp is `12` or `12c`.
+- Commands ignore case and small words such as "on". A comma or a plus sign counts as a space. A
+  stamp is `12` or `12c`.
+- A stick that says "off" or "from" is refused, and so is a peel that says "onto" or "to".
 - Quitting or the end of the input exits with 0, unreadable input with 1, and a wrong option with 2.

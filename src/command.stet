@@ -34,8 +34,9 @@ const fillers: [Str] = ["on", "onto", "to", "from", "off", "and", "the"]
 // Stamps and coconuts are looked up on the board, so a command only names ones that exist.
 pub fn parse(line: Str, board: Board) -> Command {
   plain = line.lower_ascii().replace(",", " ").replace("+", " ")
-  words = plain.words().list().filter(word => not fillers.has(word))
-  match words[..] {
+  typed = plain.words().list()
+  words = typed.filter(word => not fillers.has(word))
+  asked: Command = match words[..] {
     [] | ["look"] => :look
     ["hint" | "h"] => :hint
     ["help" | "?"] => :help
@@ -44,6 +45,20 @@ pub fn parse(line: Str, board: Board) -> Command {
     ["peel" | "p", ..] => parse_peel(words[1..], board)
     ["stick" | "put" | "s", ..] => parse_stick(words[1..], board)
     else => parse_stick(words, board)
+  }
+
+  check_direction(asked, typed)
+  asked
+}
+
+// Some fillers say which way the stamps go, and a move mustn't do the opposite.
+fn check_direction(asked: Command, typed: [Str]) {
+  if asked is :stick(_, _) and typed.any(word => word is "off" | "from") {
+    fail mistake("To take a stamp off, start the line with peel.")
+  }
+
+  if asked is :peel(_) and typed.any(word => word is "onto" | "to") {
+    fail mistake("Peeled stamps go in the drawer. To move one, stick it on the other coconut.")
   }
 }
 

@@ -25,15 +25,18 @@ test "sticking can be spelled many ways" {
 }
 
 test "small words are ignored" {
-  word = each("on", "onto", "to", "from", "off", "and", "the")
-  expect parsed("5 {word} b") == :stick(1, [0])
+  for word in ["on", "onto", "to", "and", "the"] { expect parsed("5 {word} b") == :stick(1, [0]) }
+
+  for word in ["on", "from", "off", "and", "the"] {
+    expect parsed("peel 19 {word} b") == :peel([4])
+  }
 }
 
 test "a line that says off doesn't stick, and one that says onto doesn't peel" {
   expect complaint(each("5 off b", "8 from B", "stick 19 off b"))
     == "To take a stamp off, start the line with peel."
   expect complaint(each("peel a onto b", "peel 8 from a to a"))
-    == "Peeled stamps go back in the drawer. To move one, stick it on the other coconut."
+    == "Peeled stamps go in the drawer. To move one, stick it on the other coconut."
 }
 
 test "a stamp is named by its own value and no other" {
