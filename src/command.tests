@@ -58,6 +58,11 @@ test "peeling takes stamps, coconuts or all" {
   expect parse("peel all", sample.board()) fails Mistake { .. }
 }
 
+test "a peel that names stamps is refused if it also names a coconut that has none of them" {
+  expect complaint(each("peel 8 off a and b", "peel 8 12 b a")) == "None of those stamps is on B."
+  expect parsed("peel 8 off a and 19 off b") == :peel([1, 4])
+}
+
 test "new takes a level and a number, or neither" {
   expect parsed("new") == :new(none, none)
   expect parsed("new 0") == :new(none, 0)
