@@ -237,7 +237,20 @@ fn is_as_asked(words: [Str], before: Board, after: Board) -> Bool {
   })
 }
 
-test "a line that's obeyed moves stamps only in the way that its words say" {
+// Whether each stamp and each coconut that these words name had a part in what happened.
+fn is_all_used(words: [Str], before: Board, after: Board) -> Bool {
+  named = before.stamps().filter(i => words.has("{before.pieces[i].stamp.value}"))
+  coconuts = words.filter_map(word => ["a", "b"].find(word))
+  if words.has("peel") {
+    return named.all(i => after.pieces[i].spot is none)
+      and coconuts.all(coconut => after.paid(coconut) < before.paid(coconut))
+  }
+
+  named.is_empty() == coconuts.is_empty()
+    and coconuts.all(coconut => named.all(i => after.pieces[i].holder() == coconut))
+}
+
+test "a line that's obeyed does all that its words say, and nothing else" {
   set_time_limit(120s)
   var start = sample_game()
   for line in ["a 8 12", "b 19"] { _ = start.remark(line) }
@@ -245,7 +258,9 @@ test "a line that's obeyed moves stamps only in the way that its words say" {
   misread = short_lines().filter(line => {
     var game = copy start
     _ = game.respond(line) catch _ { return false }
-    not is_as_asked(line.words().list(), start.board, game.board)
+    words = line.words().list()
+    not (is_as_asked(words, start.board, game.board)
+      and is_all_used(words, start.board, game.board))
   })
 
   expect misread.first_items(3) == []
