@@ -26,6 +26,8 @@
   on normal and 7 on hard.
 - Sticking a stamp that's on another coconut moves it, and the game says so.
 - The stamps on one line all go on, or none does.
+- If a peel names stamps and coconuts, only those stamps come off. It's refused unless each stamp is
+  on one of the coconuts, and each coconut has one of the stamps.
 - An accepted coconut can still be changed, until all are accepted. Then stick, peel and hint are
   refused.
 - A hint names a stamp on the wrong coconut first, then a spare that's stuck on, and then a stamp in

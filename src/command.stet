@@ -142,6 +142,12 @@ fn parse_peel(words: [Str], board: Board) -> Command {
 
   if stamps.is_empty() {
     stamps = coconuts.flat_map(coconut => board.stamps_on(coconut))
+  } else {
+    for coconut in coconuts {
+      if not stamps.any(stamp => board.pieces[stamp].holder() == coconut) {
+        fail mistake("None of those stamps is on {view.letter(coconut)}.")
+      }
+    }
   }
 
   if stamps.is_empty() { fail mistake("There's nothing there to peel.") }
