@@ -3,7 +3,7 @@ import ./board { Board, is_same_puzzle, shows_room }
 import ./command { Command, Mistake }
 import ./deal { Deal }
 import ./dealer { Level, Number }
-import ./hints
+import ./hints { Hint }
 import ./view
 
 pub const rules = """
@@ -66,6 +66,10 @@ spec fn has_counted_a_hint(after: Game, before: Game) -> Bool {
     and identical(after, Game { ..before, hints_taken: after.hints_taken })
 }
 
+spec fn is_the_hint(text: Str, game: Game) -> Bool {
+  hints.next(game.deal, game.board) is some(hint) and text == describe(hint, game.board)
+}
+
 spec fn has_no_room(board: Board, coconut: Size, stamps: [Size]) -> Bool {
   every other: Board { not shows_room(other, board, coconut, stamps) }
 }
@@ -94,6 +98,11 @@ pub fn Game.respond(edit self, line: Str) -> Reply fails Mistake {
   // A hint is counted, and moves nothing.
   claim if command.parse(line, before.board) returns :hint {
     if is_posted { fails } else { succeeds and has_counted_a_hint(self, before) }
+  }
+
+  // The hint that's put into words is the one for this deal, as its stamps are now.
+  claim if succeeds and command.parse(line, before.board) returns :hint {
+    result is :say(text) and is_the_hint(text, before)
   }
 
   claim if command.parse(line, before.board) returns :new(level, number) {
@@ -181,11 +190,16 @@ fn Game.peel(edit self, stamps: [Size]) -> Text {
 
 fn Game.hint(edit self) -> Text {
   claim if fails { identical(self, old self) }
+  claim if succeeds { is_the_hint(result, old self) }
 
   @refuse_if_posted()
   hint = hints.next(@deal, @board) else panic("an unfinished deal has a hint")
   @hints_taken += 1
-  stamp = "{@board.pieces[hint.stamp].stamp.value}c"
+  describe(hint, @board)
+}
+
+fn describe(hint: Hint, board: Board) -> Text {
+  stamp = "{board.pieces[hint.stamp].stamp.value}c"
   match (hint.held_by, hint.needed_by) {
     (some(has), some(needs)) =>
       "Peel the {stamp} off {view.letter(has)}: {view.letter(needs)} needs it."
