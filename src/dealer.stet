@@ -1,7 +1,7 @@
 // Makes up deals. The same level and number always give the same one.
 import random { Rng }
 import ./board { Board }
-import ./deal { Deal }
+import ./deal { Deal, has_distinct_values }
 import ./postage { Area, Band, Cents, Coconut, Rates, Stamp }
 import ./solver
 
@@ -54,6 +54,8 @@ fn glue_raises_a_price(found: Deal) -> Bool {
 // Draws a puzzle that has an answer, and perhaps several. No two of its stamps have the same value,
 // because that's how the player names them.
 fn propose(level: Level, edit rng: Rng) -> Board? {
+  claim if result is some(board) { has_distinct_values(board) }
+
   rates = draw_rates(level, edit rng)
   var loads = copy level.loads, coconuts = List<Coconut>(), stamps = List<Stamp>()
   rng.shuffle(edit loads)
@@ -68,8 +70,12 @@ fn propose(level: Level, edit rng: Rng) -> Board? {
     stamps.push(Stamp { ..draw_blank(edit rng), value })
   }
 
-  if Set.of(stamps.map(stamp => stamp.value)).size < stamps.size { return none }
-  Board(rates, coconuts, stamps.sorted_by(stamp => stamp.value))
+  stamps.sort_by(stamp => stamp.value)
+  for i, stamp in stamps {
+    if stamps[..i].any(earlier => earlier.value == stamp.value) { return none }
+  }
+
+  Board(rates, coconuts, stamps)
 }
 
 fn draw_rates(level: Level, edit rng: Rng) -> Rates {
