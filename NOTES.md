@@ -39,3 +39,4 @@
   stamp is `12` or `12c`.
 - A stick that says "off" or "from" is refused, and so is a peel that says "onto" or "to".
 - Quitting or the end of the input exits with 0, unreadable input with 1, and a wrong option with 2.
+  If output is lost the exit code is 101, and a closed pipe ends the game quietly, by SIGPIPE.

@@ -3,6 +3,7 @@
 import itertools
 import os
 import re
+import signal
 import subprocess
 import sys
 
@@ -83,6 +84,21 @@ def give_unreadable_input():
     assert game.stderr == 'coconut: "standard input": it\'s a folder\n', game.stderr
 
 
+def lose_the_output():
+    command = [PROGRAM, "-d", "1"]
+    with open("/dev/full", "w") as full:
+        game = subprocess.run(command, input=b"look\n", stdout=full, stderr=subprocess.PIPE)
+    assert game.returncode == 101, game.returncode
+    assert game.stderr == b"The program couldn't write its standard output.\n", game.stderr
+
+    reader, writer = os.pipe()
+    os.close(reader)
+    game = subprocess.run(command, input=b"look\n", stdout=writer, stderr=subprocess.PIPE)
+    os.close(writer)
+    assert (game.returncode, game.stderr) == (-signal.SIGPIPE, b""), game
+
+
 play_deals()
 send_huge_input()
 give_unreadable_input()
+lose_the_output()
