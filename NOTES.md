@@ -7,6 +7,9 @@
   shifts that coconut's other stamps if that makes room.
 - **What does it mean that a coconut "needs" a stamp?** Here every deal has exactly one answer, so a
   coconut needs the stamps that it carries in that answer.
+- **May a hint name a stamp that no coconut needs?** The spec's hints point out a stamp that another
+  coconut needs. Here one can also say that a stuck stamp is a spare, since it may be in the way.
+  The alternative is to name only needed stamps, and leave the player to find the spare.
 - **Does the drawer have to end up empty?** Here it doesn't, and every deal has spare stamps.
 
 ## Rules that must always hold

@@ -46,6 +46,8 @@ Each dotted row is a patch, with its size beside it. Stamps can share a patch if
 ## What's proved
 The proofs run from a command, once a line has been read as one, to the state of the game. They
 don't cover reading the line or writing the reply, and don't rule out a panic or an endless search.
+Reading a line includes finding the stamps that `peel A` or `peel all` means, and refusing a move
+that makes no sense, such as peeling a stamp that's in the drawer.
 
 - A coconut is accepted exactly when its stamps add up to the table's rate for its weight with those
   stamps on, and a deal is finished exactly when every coconut is accepted.
@@ -54,8 +56,9 @@ don't cover reading the line or writing the reply, and don't rule out a panic or
   way at all to arrange them, and the ones that the coconut has, on its patches.
 - Sticking and peeling change the coconut of just the stamps that they name. `hint` only adds to the
   count of hints, `look` and `help` change nothing, and `new` starts afresh.
-- A line that's refused changes nothing. A command is refused only for lack of room, or because it's
-  a stick, a peel or a hint after the deal is finished.
+- A line that's refused changes nothing. Once it has been read as a command, it's refused only for
+  lack of room, or because it's a stick, a peel or a hint after the deal is finished.
+- No two stamps in a deal have the same value, so each has a name of its own.
 - No deal has a second answer: any way to finish it has the same stamps on the same coconuts.
 - There's a hint until the deal is finished, and it never misleads: its stamp is out of place, and
   any answer has that stamp where the hint says. It's about a stamp on the wrong coconut if there is
@@ -69,10 +72,12 @@ Every deal can be finished. The dealer plays its answer by the player's own move
 the deal, and it's proved that no deal skips that check.
 
 ## What's only tested
-- The dealer always comes up with a deal. It has its level's coconuts and dead ends, two spares, no
-  two stamps of one value, and a rate that the stamps' weight raises. Tests try a few hundred deals.
+- The dealer always comes up with a deal. It has its level's coconuts and dead ends, two spares, and
+  a rate that the stamps' weight raises. Tests try a few hundred deals.
 - The answer can be found without guessing. The dealer offers only what its solver reaches by
   crossing off ways to pay, and examples test that solver's steps.
 - A level and a number keep their deal from one release to the next. Tests hold over 400 deals, and
   the example above, to what they are today.
+- A move does what its words say and nothing else, and the examples in the opening and in
+  complaints can be typed as they stand, until the deal is finished.
 - Reading commands, drawing the board, putting hints and remarks into words, and the exit codes.
