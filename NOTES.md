@@ -1,16 +1,8 @@
 # Notes
 
 ## Open questions about the spec
-- **Can stamps share a patch?** The spec doesn't say. Here they can, if their sizes add up to no
-  more than the patch's. A stamp never lies across two patches.
-- **Who chooses the patch?** Here the player names only the coconut. The game finds the patch, and
-  shifts that coconut's other stamps if that makes room.
-- **What does it mean that a coconut "needs" a stamp?** Here every deal has exactly one answer, so a
-  coconut needs the stamps that it carries in that answer.
-- **May a hint name a stamp that no coconut needs?** The spec's hints point out a stamp that another
-  coconut needs. Here one can also say that a stuck stamp is a spare, since it may be in the way.
-  The alternative is to name only needed stamps, and leave the player to find the spare.
-- **Does the drawer have to end up empty?** Here it doesn't, and every deal has spare stamps.
+- **Does `reveal A A` name just one coconut?** Here it doesn't, and is refused, as `A A 8` is. A
+  reveal costs a hint, so the game doesn't guess.
 
 ## Rules that must always hold
 1. A coconut is accepted when its stamps add up exactly to the rate for its weight with those stamps
@@ -19,10 +11,19 @@
 3. Every deal can be finished from the drawer provided, and has just one answer.
 4. No patch holds more than it has room for, and stamps that can fit are never refused.
 5. A hint never misleads me, and following the hints always finishes the deal.
-6. A move that's refused, or a line that's mistyped, changes nothing.
-7. Only the stamps that I name go on or come off a coconut. `look`, `hint` and `help` move nothing.
+6. A move that's refused, or a line that's mistyped, changes nothing, not even the notebook.
+7. Only the stamps that I name go on or come off a coconut. `look`, `hint`, `help`, `notes` and
+   `reveal` move nothing.
+8. The notebook is never wrong: its counts are exact, it never crosses off a way of the answer, and
+   every settled stamp is where the answer has it. When nothing is still to find, only the answer is
+   left.
+9. The notebook gives away only its counts. Every way that it shows was found, and every need
+   follows from those ways and my hints.
 
 ## Other rules
+- A stamp never lies across two patches. The player names only the coconut, and the game shifts that
+  coconut's other stamps if that makes room.
+- A coconut needs the stamps that it carries in the deal's one answer.
 - No two stamps in a deal have the same value, and two stamps are spare.
 - In every deal's answer, the stamps' weight raises the rate of at least one coconut.
 - Every deal has ways to pay for one coconut that leave the rest impossible: at least 1 on easy, 3
@@ -31,15 +32,40 @@
 - The stamps on one line all go on, or none does.
 - If a peel names stamps and coconuts, only those stamps come off. It's refused unless each stamp is
   on one of the coconuts, and each coconut has one of the stamps.
-- An accepted coconut can still be changed, until all are accepted. Then stick, peel and hint are
-  refused.
+- An accepted coconut can still be changed, until all are accepted. Then stick, peel, hint and
+  reveal are refused, and `notes` still works.
 - A hint names a stamp on the wrong coconut first, then a spare that's stuck on, and then a stamp in
   the drawer. It moves nothing. Hints are unlimited, and the ending says how many were taken.
 - The example of a move, in the opening and after a mistyped one, names a stamp that fits on A.
-- `new` drops the deal without asking, and keeps the level unless it's given one. Nothing is saved.
+- `new` drops the deal without asking, and keeps the level unless it's given one. It empties the
+  notebook, even for the same deal. Nothing is saved.
 - A deal's number is from 0 to 2^63 - 1, and a random one is from 1 to 99,999.
 - Commands ignore case and small words such as "on". A comma or a plus sign counts as a space. A
   stamp is `12` or `12c`.
 - A stick that says "off" or "from" is refused, and so is a peel that says "onto" or "to".
 - Quitting or the end of the input exits with 0, unreadable input with 1, and a wrong option with 2.
   If output is lost the exit code is 101, and a closed pipe ends the game quietly, by SIGPIPE.
+
+### The notebook
+- A way for a coconut is a set of the deal's stamps that fits it and pays for it exactly, wherever
+  those stamps are now. It's written cheapest first, as `8+14+26`. Ways are ordered by their first
+  stamp's value, then their second's, and so on, and one that runs out comes first.
+- After every stick or peel, each accepted coconut's way is found, whichever coconut was named, and
+  even if it's crossed off. Each new one gets a line such as `Noted for B: 10+26.`, in the coconuts'
+  order, just before the count of accepted coconuts or the ending.
+- A hint settles its stamp, for the coconut that needs it or as a spare. A settled stamp stays
+  settled, keeps its place in the order of settling, and can still be stuck anywhere.
+- A way, found or not, is crossed off if it has a stamp settled as a spare or for another coconut,
+  or lacks one settled for its own. The other ways are left.
+- Once all the ways left for a coconut are found, an unsettled stamp that's in all of them can be
+  settled for it. After each move, hint or reveal, the cheapest such stamp of any coconut is
+  settled, again and again until there's none.
+- `notes` is free, and shows no board. Each coconut's heading counts its ways that are left and not
+  found, and lists its settled stamps, cheapest first. Its found ways follow, in order. The last line
+  lists the spares that hints have named, cheapest first, if there are any.
+- A found way that's crossed off ends in `(no: A needs the 26c)`, `(no: the 17c is a spare)` or
+  `(no: it lacks the 8c)`. Of the stamps that rule it out, that's the one settled earliest.
+- `reveal A` finds the first of A's ways that's left and not found, says only that it pays for A but
+  may not be the answer, and counts as one hint. If there's none, it says so and doesn't count.
+- A `reveal` that doesn't name just one of the deal's coconuts, and nothing else, gets `Name one
+  coconut to reveal.`, even after the finish.
