@@ -30,6 +30,7 @@ In that second deal, type `A 8`, `B 10 26` and `hint`:
     weight    7g  6g   7g  12g  13g   3g   7g
     stuck on   -   A    B    -    -    B    -
 
+    Noted for B: 10+26.
     1 of 2 coconuts accepted.
     Peel the 26c off B: A needs it.
 

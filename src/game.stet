@@ -4,6 +4,7 @@ import ./command { Command, Mistake }
 import ./deal { Deal }
 import ./dealer { Level, Number }
 import ./hints { Hint }
+import ./notebook { Notebook }
 import ./view
 
 pub const rules = """
@@ -25,7 +26,14 @@ const commands = """
 
 pub type Reply = say(Text) | goodbye
 
-pub type Game { level: Level, number: Number, deal: Deal, board: Board, hints_taken: Int = 0 }
+pub type Game {
+  level: Level,
+  number: Number,
+  deal: Deal,
+  board: Board,
+  notebook: Notebook,
+  hints_taken: Int = 0,
+}
   // Until the next deal, the player keeps the stamps, coconuts and rates that were dealt.
   claim is_same_puzzle(@board, @deal.start)
 
@@ -35,7 +43,7 @@ pub fn Game.new(level: Level, number: Number) -> Game {
   claim identical(result.board, result.deal.start)
 
   dealt = dealer.deal(level, number)
-  Game { level, number, board: dealt.start, deal: dealt }
+  Game { level, number, board: dealt.start, notebook: Notebook(), deal: dealt }
 }
 
 // The board, with a remark below it, where the player is about to type.
@@ -209,8 +217,8 @@ fn describe(hint: Hint, board: Board) -> Text {
   }
 }
 
-// Shows the board after a move, and points out each price that it changed.
-fn Game.report(self, before: Board, take remarks: List<Text>) -> Text {
+// Notes the ways that a move has found, and shows the board with those and each price that changed.
+fn Game.report(edit self, before: Board, take remarks: List<Text>) -> Text {
   for coconut in 0..@board.coconuts.size {
     (was, now) = (before.owed(coconut), @board.owed(coconut))
     weighing = "At {@board.weight(coconut)}g, {view.letter(coconut)}"
@@ -221,6 +229,10 @@ fn Game.report(self, before: Board, take remarks: List<Text>) -> Text {
     if now < was {
       remarks.push("{weighing} is back down from {was}c to {now}c.")
     }
+  }
+
+  for find in @notebook.note_accepted(@board) {
+    remarks.push("Noted for {view.letter(find.coconut)}: {view.write_way(find.way, @board)}.")
   }
 
   @screen((remarks + [@progress()]).join("\n"))

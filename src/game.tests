@@ -5,7 +5,7 @@ fn sample_game() -> Game {
   board = sample.board()
   solution = solver.solve(board) else panic("the sample has one answer")
   dealt = Deal.checked(board, solution) else panic("the sample's answer is right")
-  Game { level: :easy, number: 0, deal: dealt, board }
+  Game { level: :easy, number: 0, deal: dealt, board, notebook: Notebook() }
 }
 
 // What the clerk says to a line, without the board.
@@ -17,10 +17,12 @@ fn Game.remark(edit self, line: Str) -> Text {
 
 test "a deal is played to its end, by way of a dead end" {
   var game = sample_game()
-  expect game.remark("a 8 12") == "1 of 2 coconuts accepted."
-  expect game.remark("b 8 19") == "The 8c came off A.\n1 of 2 coconuts accepted."
+  expect game.remark("a 8 12") == "Noted for A: 8+12.\n1 of 2 coconuts accepted."
+  expect game.remark("b 8 19")
+    == "The 8c came off A.\nNoted for B: 8+19.\n1 of 2 coconuts accepted."
   expect game.remark("a 15")
     == "At 605g, A tips the scale: its rate is up from 20c to 27c.\n"
+      + "Noted for A: 12+15.\n"
       + "Thump! Every coconut is exact, and off they roll. You took no hints.\n"
       + "Type new for another deal, or quit."
   expect game.remark(each("peel a", "a 5", "hint"))
@@ -34,6 +36,20 @@ test "peeling can bring the price back down" {
   expect game.remark("a 5") == "The 5c was already on A.\n0 of 2 coconuts accepted."
   expect game.remark("peel 5")
     == "At 599g, A is back down from 27c to 20c.\n0 of 2 coconuts accepted."
+}
+
+test "a way is noted once, whether a stick or a peel finds it" {
+  var game = Game(:normal, 1)
+  expect game.remark("A 23 6 7").ends_with("\nNoted for A: 6+7+23.\n1 of 3 coconuts accepted.")
+  expect game.remark("peel 6").ends_with("\nNoted for A: 7+23.\n1 of 3 coconuts accepted.")
+  expect game.remark("A 6").ends_with("up from 30c to 36c.\n1 of 3 coconuts accepted.")
+}
+
+test "a move notes every coconut that it leaves accepted, in the coconuts' order" {
+  var game = Game(:normal, 2)
+  for line in ["A 24 33 4", "B 1 52"] { _ = game.remark(line) }
+  expect game.remark("B 4")
+    == "The 4c came off A.\nNoted for A: 24+33.\nNoted for B: 1+4+52.\n2 of 3 coconuts accepted."
 }
 
 test "stamps that don't all fit are all refused" {

@@ -9,6 +9,11 @@ const patch_width = 12  // Each unit of area is two columns wide.
 
 pub fn letter(coconut: Size) -> Text { "{Char(u8('A' + coconut))}" }
 
+// A way's stamps are in the drawer's order, which is cheapest first.
+pub fn write_way(way: [Size], board: Board) -> Text {
+  way.map(stamp => "{board.pieces[stamp].stamp.value}").join("+")
+}
+
 pub fn draw(board: Board) -> Text {
   [draw_rates(board.rates), draw_row(board), draw_drawer(board)].join("\n")
 }
