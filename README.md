@@ -41,6 +41,7 @@ Each dotted row is a patch, with its size beside it. Stamps can share a patch if
 | `A 8 14`, or `stick 8 14 on A` | stick stamps on a coconut. The game finds the patches |
 | `peel 8`, `peel A`, `peel all` | put stamps back in the drawer |
 | `hint` | be told of a stamp that a coconut needs, or a spare that's in the way |
+| `notes` | see the ways to pay that you've found, and how many are still to find |
 | `new`, `new hard`, `new hard 7` | start another deal. A level and a number always give the same one |
 | `look`, `help`, `quit` | see the board, read the rules, or leave |
 

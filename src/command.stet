@@ -9,6 +9,7 @@ pub type Command =
   | peel(stamps: List<Size>)
   | new(level: Level?, number: Number?)
   | hint
+  | notes
   | look
   | help
   | quit
@@ -39,6 +40,7 @@ pub fn parse(line: Str, board: Board) -> Command {
   asked: Command = match words[..] {
     [] | ["look"] => :look
     ["hint" | "h"] => :hint
+    ["notes"] => :notes
     ["help" | "?"] => :help
     ["quit" | "exit" | "q"] => :quit
     ["new", ..] => parse_new(words[1..])

@@ -15,6 +15,7 @@ fn complaint(line: Str) -> Text {
 test "each word that stands alone is its own command" {
   expect parsed(each("look", "", "  ", "LOOK")) == :look
   expect parsed(each("hint", "h")) == :hint
+  expect parsed(each("notes", "NOTES", "the notes")) == :notes
   expect parsed(each("help", "?")) == :help
   expect parsed(each("quit", "exit", "q")) == :quit
 }
@@ -84,7 +85,7 @@ test "a mistake says what's wrong" {
 
 test "nonsense points to the help" {
   expect complaint(
-    each("dance", "a -5", "a 99999999999999999999999", "é", "quit now", "peel all 8")
+    each("dance", "a -5", "a 99999999999999999999999", "é", "quit now", "notes a", "peel all 8")
   ) == "I didn't follow that. Type help to see the commands."
 }
 

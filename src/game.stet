@@ -5,6 +5,7 @@ import ./deal { Deal }
 import ./dealer { Level, Number }
 import ./hints { Hint }
 import ./notebook { Notebook }
+import ./notebook_view
 import ./view
 
 pub const rules = """
@@ -19,6 +20,7 @@ const commands = """
   A 12 7        stick the 12c and the 7c on coconut A (I'll find the patches)
   peel 12       put a stamp back in the drawer; also peel A, or peel all
   hint          point out a stamp that a coconut needs
+  notes         list the ways to pay that you've found, and count the rest
   look          show the coconuts again, as an empty line does
   new           start another deal; also new easy, or new hard 7 for deal 7
   quit          leave the post office
@@ -43,7 +45,7 @@ pub fn Game.new(level: Level, number: Number) -> Game {
   claim identical(result.board, result.deal.start)
 
   dealt = dealer.deal(level, number)
-  Game { level, number, board: dealt.start, notebook: Notebook(), deal: dealt }
+  Game { level, number, board: dealt.start, notebook: Notebook(dealt.start), deal: dealt }
 }
 
 // The board, with a remark below it, where the player is about to type.
@@ -117,7 +119,8 @@ pub fn Game.respond(edit self, line: Str) -> Reply fails Mistake {
     succeeds and identical(self, Game(level else before.level, number else @number))
   }
 
-  claim if command.parse(line, before.board) returns asked and asked is :look | :help | :quit {
+  claim if command.parse(line, before.board) returns asked
+      and asked is :notes | :look | :help | :quit {
     succeeds and identical(self, before)
   }
 
@@ -134,6 +137,7 @@ pub fn Game.respond(edit self, line: Str) -> Reply fails Mistake {
       :say(@screen("A fresh row of coconuts rolls in."))
     }
     :hint => :say(@hint())
+    :notes => :say(notebook_view.write(@notebook, @board))
     :look => :say(@screen(@progress()))
     :help => :say("{rules}\n\n{commands}")
     :quit => :goodbye

@@ -5,7 +5,7 @@ fn sample_game() -> Game {
   board = sample.board()
   solution = solver.solve(board) else panic("the sample has one answer")
   dealt = Deal.checked(board, solution) else panic("the sample's answer is right")
-  Game { level: :easy, number: 0, deal: dealt, board, notebook: Notebook() }
+  Game { level: :easy, number: 0, deal: dealt, board, notebook: Notebook(board) }
 }
 
 // What the clerk says to a line, without the board.
@@ -52,6 +52,16 @@ test "a move notes every coconut that it leaves accepted, in the coconuts' order
     == "The 4c came off A.\nNoted for A: 24+33.\nNoted for B: 1+4+52.\n2 of 3 coconuts accepted."
 }
 
+test "notes lists the found ways in order, even after the finish, and new empties it" {
+  var game = Game(:easy, 1)
+  for line in ["A 3 26", "peel A", "A 2 12 15"] { _ = game.remark(line) }
+  expect game.respond("notes") == :say("A: 0 still to find\n  2+12+15\n  3+26\nB: 1 still to find")
+  expect game.remark("B 3 26").contains("You took no hints.")
+  expect game.remark("notes").contains("\nB: 0 still to find")
+  _ = game.remark("new easy 1")
+  expect game.remark("notes") == "A: 2 still to find\nB: 1 still to find"
+}
+
 test "stamps that don't all fit are all refused" {
   var game = sample_game()
   expect game.remark("a 19") == "No room on A: a stamp of size 5 won't fit patches of 4, 3."
@@ -61,13 +71,14 @@ test "stamps that don't all fit are all refused" {
   expect game.board == before
 }
 
-test "look and help change nothing, and a hint only counts itself" {
+test "notes, look and help change nothing, and a hint only counts itself" {
   var game = sample_game()
   _ = game.remark("a 5 8")
   _ = game.remark("b 19")
   before = copy game
   expect game.respond(each("look", "")) == :say(game.screen("0 of 2 coconuts accepted."))
   expect game.respond("help") == :say("{rules}\n\n{commands}")
+  expect game.remark("notes") == "A: 2 still to find\nB: 1 still to find"
   expect game == before
 
   _ = game.remark("hint")
