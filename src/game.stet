@@ -4,7 +4,7 @@ import ./command { Command, Mistake }
 import ./deal { Deal }
 import ./dealer { Level, Number }
 import ./hints { Hint }
-import ./notebook { Notebook }
+import ./notebook { Notebook, Settled }
 import ./notebook_view
 import ./view
 
@@ -72,8 +72,11 @@ spec fn has_moved(after: Game, before: Game, stamps: [Size], to: Size?) -> Bool 
 }
 
 spec fn has_counted_a_hint(after: Game, before: Game) -> Bool {
-  after.hints_taken == before.hints_taken + 1
-    and identical(after, Game { ..before, hints_taken: after.hints_taken })
+  after.hints_taken == before.hints_taken + 1 and identical(after, Game {
+    ..before,
+    hints_taken: after.hints_taken,
+    notebook: after.notebook,
+  })
 }
 
 spec fn is_the_hint(text: Str, game: Game) -> Bool {
@@ -207,6 +210,7 @@ fn Game.hint(edit self) -> Text {
   @refuse_if_posted()
   hint = hints.next(@deal, @board) else panic("an unfinished deal has a hint")
   @hints_taken += 1
+  @notebook.note_hint(Settled { stamp: hint.stamp, needed_by: hint.needed_by })
   describe(hint, @board)
 }
 

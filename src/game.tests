@@ -62,6 +62,32 @@ test "notes lists the found ways in order, even after the finish, and new emptie
   expect game.remark("notes") == "A: 2 still to find\nB: 1 still to find"
 }
 
+test "hints settle their stamps, which cross off ways whether they're found or not" {
+  var game = Game(:hard, 1)
+  for line in ["A 9 21 32", "peel A", "C 4 9 54", "peel C", "D 54", "hint", "peel 54"] {
+    _ = game.remark(line)
+  }
+
+  for line in ["B 1", "hint", "hint", "peel 1", "B 13", "hint"] { _ = game.remark(line) }
+  expect game.remark("notes") == """
+    A: 3 still to find; needs 1c
+      9+21+32 (no: it lacks the 1c)
+    B: 4 still to find
+    C: 3 still to find
+      4+9+54 (no: the 54c is a spare)
+    D: 2 still to find
+    Spare: 13c, 54c
+    """
+}
+
+test "a settled stamp can be stuck anywhere, and a way that's crossed off is still noted" {
+  var game = Game(:easy, 3)
+  expect game.remark("hint") == "Save the 26c for A, which needs it."
+  expect game.remark("B 10 26") == "Noted for B: 10+26.\n1 of 2 coconuts accepted."
+  expect game.remark("notes")
+    == "A: 1 still to find; needs 26c\nB: 1 still to find\n  10+26 (no: A needs the 26c)"
+}
+
 test "stamps that don't all fit are all refused" {
   var game = sample_game()
   expect game.remark("a 19") == "No room on A: a stamp of size 5 won't fit patches of 4, 3."
@@ -71,7 +97,7 @@ test "stamps that don't all fit are all refused" {
   expect game.board == before
 }
 
-test "notes, look and help change nothing, and a hint only counts itself" {
+test "notes, look and help change nothing, and a hint only counts itself and is noted" {
   var game = sample_game()
   _ = game.remark("a 5 8")
   _ = game.remark("b 19")
@@ -82,7 +108,9 @@ test "notes, look and help change nothing, and a hint only counts itself" {
   expect game == before
 
   _ = game.remark("hint")
-  expect game == Game { ..before, hints_taken: 1 }
+  var notebook = copy before.notebook
+  notebook.note_hint(Settled { stamp: 1, needed_by: 1 })
+  expect game == Game { ..before, hints_taken: 1, notebook }
 }
 
 test "a hint puts a stamp that another coconut needs before a spare, and the drawer last" {

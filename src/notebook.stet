@@ -1,15 +1,25 @@
-// The player's notebook: the ways to pay for each coconut, and which of them have been found. It's
-// never told the deal's answer, and of the ways that aren't found, it gives out only a count.
+// The player's notebook: the ways to pay for each coconut, which of them have been found, and which
+// stamps are settled. It's never told the deal's answer, and of the ways that aren't found, it
+// gives out only a count.
 import ./board { Board }
 import ./solver { Way }
 
 // A way that the player knows to pay for a coconut.
 pub data Find { coconut: Size, way: Way }
 
+// A stamp whose place in the answer is known. If no coconut needs it, it's a spare.
+pub data Settled { stamp: Size, needed_by: Size? }
+
+fn Settled.rules_out(self, coconut: Size, way: [Size]) -> Bool {
+  way.has(@stamp) != (@needed_by == coconut)
+}
+
 pub type Notebook {
   // Every way for each coconut, in order.
   ways: List<List<Way>>,
   found: List<Find> = [],
+  // The earliest comes first.
+  settled: List<Settled> = [],
 }
 
 pub fn Notebook.new(puzzle: Board) -> Notebook {
@@ -21,6 +31,21 @@ fn Notebook.is_found(self, coconut: Size, way: Way) -> Bool {
   @found.any(find => find.coconut == coconut and find.way == way)
 }
 
+// Why a way is crossed off, if it is. A later stamp may have been settled only because this way was
+// gone, so the reason is the earliest.
+pub fn Notebook.objection(self, coconut: Size, way: [Size]) -> Settled? {
+  @settled.first_where(known => known.rules_out(coconut, way))
+}
+
+fn Notebook.is_left(self, coconut: Size, way: [Size]) -> Bool { @objection(coconut, way) is none }
+
+fn Notebook.is_settled(self, stamp: Size) -> Bool { @settled.any(known => known.stamp == stamp) }
+
+// The stamps that are settled for a coconut, or as spares, in the drawer's order.
+pub fn Notebook.settled_for(self, needed_by: Size?) -> List<Size> {
+  @settled.filter(known => known.needed_by == needed_by).map(known => known.stamp).sorted()
+}
+
 pub fn Notebook.found_ways(self, coconut: Size) -> List<Way> {
   require coconut < @ways.size
 
@@ -30,7 +55,7 @@ pub fn Notebook.found_ways(self, coconut: Size) -> List<Way> {
 pub fn Notebook.still_to_find(self, coconut: Size) -> Int {
   require coconut < @ways.size
 
-  @ways[coconut].count(way => not @is_found(coconut, way))
+  @ways[coconut].count(way => @is_left(coconut, way) and not @is_found(coconut, way))
 }
 
 // Finds the way on each accepted coconut. Returns those that are new, in the coconuts' order.
@@ -44,4 +69,8 @@ pub fn Notebook.note_accepted(edit self, board: Board) -> List<Find> {
 
   @found.extend(fresh)
   fresh
+}
+
+pub fn Notebook.note_hint(edit self, hinted: Settled) {
+  if not @is_settled(hinted.stamp) { @settled.push(hinted) }
 }
