@@ -88,6 +88,36 @@ test "a settled stamp can be stuck anywhere, and a way that's crossed off is sti
     == "A: 1 still to find; needs 26c\nB: 1 still to find\n  10+26 (no: A needs the 26c)"
 }
 
+test "finding a coconut's last way settles what its ways share, and that can settle more" {
+  var game = Game(:normal, 2)
+  for line in ["A 24 33", "B 1 4 52"] { _ = game.remark(line) }
+  expect game.remark("notes")
+    == "A: 6 still to find\n  24+33\nB: 1 still to find\n  1+4+52\nC: 1 still to find"
+  _ = game.remark("C 7 33")
+  expect game.remark("notes") == """
+    A: 1 still to find
+      24+33 (no: C needs the 33c)
+    B: 0 still to find; needs 1c, 4c, 52c
+      1+4+52
+    C: 0 still to find; needs 7c, 33c
+      7+33
+    """
+}
+
+test "a hint that crosses off a coconut's last unfound way settles its needs" {
+  var game = Game(:easy, 3)
+  for line in ["B 1 35", "hint"] { _ = game.remark(line) }
+  expect game.remark("notes")
+    == "A: 1 still to find; needs 26c\nB: 0 still to find; needs 1c, 35c\n  1+35"
+}
+
+test "the reason for crossing off a way is the stamp that was settled earliest" {
+  // The 10+26 also lacks the 1c, but B needs that only because A needs the 26c.
+  var game = Game(:easy, 3)
+  for line in ["B 10 26", "peel B", "B 1 35", "A 8 14 26"] { _ = game.remark(line) }
+  expect game.remark("notes").ends_with("needs 1c, 35c\n  1+35\n  10+26 (no: A needs the 26c)")
+}
+
 test "stamps that don't all fit are all refused" {
   var game = sample_game()
   expect game.remark("a 19") == "No room on A: a stamp of size 5 won't fit patches of 4, 3."

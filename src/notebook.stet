@@ -15,6 +15,8 @@ fn Settled.rules_out(self, coconut: Size, way: [Size]) -> Bool {
 }
 
 pub type Notebook {
+  // The deal as it starts, with every stamp in the drawer.
+  puzzle: Board,
   // Every way for each coconut, in order.
   ways: List<List<Way>>,
   found: List<Find> = [],
@@ -24,7 +26,7 @@ pub type Notebook {
 
 pub fn Notebook.new(puzzle: Board) -> Notebook {
   ways = List.filled_by(puzzle.coconuts.size, coconut => solver.ways_to_pay(puzzle, coconut))
-  Notebook { ways }
+  Notebook { puzzle, ways }
 }
 
 fn Notebook.is_found(self, coconut: Size, way: Way) -> Bool {
@@ -68,9 +70,37 @@ pub fn Notebook.note_accepted(edit self, board: Board) -> List<Find> {
   }
 
   @found.extend(fresh)
+  @settle_needs()
   fresh
 }
 
 pub fn Notebook.note_hint(edit self, hinted: Settled) {
-  if not @is_settled(hinted.stamp) { @settled.push(hinted) }
+  if @is_settled(hinted.stamp) { return }
+  @settled.push(hinted)
+  @settle_needs()
+}
+
+// Each stamp that's settled crosses off ways, which may show that another is needed.
+fn Notebook.settle_needs(edit self) {
+  while @cheapest_need() is some(need) { @settled.push(need) }
+}
+
+fn Notebook.cheapest_need(self) -> Settled? {
+  for stamp in 0..@puzzle.pieces.size {
+    if @is_settled(stamp) { continue }
+    for coconut in 0..@ways.size {
+      if @shows_need(coconut, stamp) { return Settled { stamp, needed_by: coconut } }
+    }
+  }
+
+  none
+}
+
+// Whether all the ways that are left for a coconut have been found, and have this stamp.
+fn Notebook.shows_need(self, coconut: Size, stamp: Size) -> Bool {
+  require coconut < @ways.size
+
+  @ways[coconut].all(way => {
+    not @is_left(coconut, way) or (way.has(stamp) and @is_found(coconut, way))
+  })
 }
