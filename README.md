@@ -42,6 +42,7 @@ Each dotted row is a patch, with its size beside it. Stamps can share a patch if
 | `peel 8`, `peel A`, `peel all` | put stamps back in the drawer |
 | `hint` | be told of a stamp that a coconut needs, or a spare that's in the way |
 | `notes` | see the ways to pay that you've found, and how many are still to find |
+| `reveal A` | be told one more way to pay for A. It counts as a hint |
 | `new`, `new hard`, `new hard 7` | start another deal. A level and a number always give the same one |
 | `look`, `help`, `quit` | see the board, read the rules, or leave |
 

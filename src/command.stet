@@ -9,6 +9,7 @@ pub type Command =
   | peel(stamps: List<Size>)
   | new(level: Level?, number: Number?)
   | hint
+  | reveal_way(coconut: Size)
   | notes
   | look
   | help
@@ -44,6 +45,7 @@ pub fn parse(line: Str, board: Board) -> Command {
     ["help" | "?"] => :help
     ["quit" | "exit" | "q"] => :quit
     ["new", ..] => parse_new(words[1..])
+    ["reveal", ..] => parse_reveal(words[1..], board)
     ["peel" | "p", ..] => parse_peel(words[1..], board)
     ["stick" | "put" | "s", ..] => parse_stick(words[1..], board)
     else => parse_stick(words, board)
@@ -97,6 +99,15 @@ fn parse_target(word: Str, board: Board) -> Target {
   stamp = board.pieces.find_where(piece => u64(piece.stamp.value) == value)
     else fail mistake("There's no {value}c stamp.")
   :stamp(stamp)
+}
+
+fn parse_reveal(words: [Str], board: Board) -> Command {
+  if words is [word] {
+    target: Target? = parse_target(word, board) catch Mistake(_) { none }
+    if target is some(:coconut(coconut)) { return :reveal_way(coconut) }
+  }
+
+  fail mistake("Name one coconut to reveal.")
 }
 
 fn parse_stick(words: [Str], board: Board) -> Command {

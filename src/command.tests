@@ -64,6 +64,12 @@ test "a peel that names stamps is refused if it also names a coconut that has no
   expect parsed("peel 8 off a and 19 off b") == :peel([1, 4])
 }
 
+test "reveal takes one of the deal's coconuts, and nothing else" {
+  expect parsed(each("reveal b", "Reveal the B", "REVEAL from b,")) == :reveal_way(1)
+  expect complaint("reveal {each("", "the", "a b", "a a", "c", "8", "6", "a 8", "all", "ab", "é")}")
+    == "Name one coconut to reveal."
+}
+
 test "new takes a level and a number, or neither" {
   expect parsed("new") == :new(none, none)
   expect parsed("new 0") == :new(none, 0)

@@ -21,6 +21,7 @@ const commands = """
   peel 12       put a stamp back in the drawer; also peel A, or peel all
   hint          point out a stamp that a coconut needs
   notes         list the ways to pay that you've found, and count the rest
+  reveal A      find one more way to pay for A, at the cost of a hint
   look          show the coconuts again, as an empty line does
   new           start another deal; also new easy, or new hard 7 for deal 7
   quit          leave the post office
@@ -140,6 +141,7 @@ pub fn Game.respond(edit self, line: Str) -> Reply fails Mistake {
       :say(@screen("A fresh row of coconuts rolls in."))
     }
     :hint => :say(@hint())
+    :reveal_way(coconut) => :say(@reveal_way(coconut))
     :notes => :say(notebook_view.write(@notebook, @board))
     :look => :say(@screen(@progress()))
     :help => :say("{rules}\n\n{commands}")
@@ -212,6 +214,14 @@ fn Game.hint(edit self) -> Text {
   @hints_taken += 1
   @notebook.note_hint(Settled { stamp: hint.stamp, needed_by: hint.needed_by })
   describe(hint, @board)
+}
+
+fn Game.reveal_way(edit self, coconut: Size) -> Text {
+  @refuse_if_posted()
+  letter = view.letter(coconut)
+  way = @notebook.reveal_way(coconut) else return "There's nothing left to find for {letter}."
+  @hints_taken += 1
+  "{view.write_way(way, @board)} pays for {letter}, but may not be the answer."
 }
 
 fn describe(hint: Hint, board: Board) -> Text {

@@ -25,7 +25,7 @@ test "a deal is played to its end, by way of a dead end" {
       + "Noted for A: 12+15.\n"
       + "Thump! Every coconut is exact, and off they roll. You took no hints.\n"
       + "Type new for another deal, or quit."
-  expect game.remark(each("peel a", "a 5", "hint"))
+  expect game.remark(each("peel a", "a 5", "hint", "reveal a"))
     == "These coconuts are already in the post. Type new for more."
   expect game.remark("quit") == "goodbye"
 }
@@ -116,6 +116,36 @@ test "the reason for crossing off a way is the stamp that was settled earliest" 
   var game = Game(:easy, 3)
   for line in ["B 10 26", "peel B", "B 1 35", "A 8 14 26"] { _ = game.remark(line) }
   expect game.remark("notes").ends_with("needs 1c, 35c\n  1+35\n  10+26 (no: A needs the 26c)")
+}
+
+test "reveal finds a way, moves nothing, and counts as a hint only if it finds one" {
+  var game = Game(:easy, 1)
+  expect game.respond("reveal A") == :say("2+12+15 pays for A, but may not be the answer.")
+  expect game.respond("reveal A") == :say("3+26 pays for A, but may not be the answer.")
+  expect game.board == game.deal.start
+
+  before = copy game
+  expect game.respond("reveal A") == :say("There's nothing left to find for A.")
+  expect game == before
+  expect not game.remark("A 2 12 15").contains("Noted")
+  expect game.remark("B 3 26").contains("You took 2 hints.")
+}
+
+test "reveal can settle a stamp, and passes over ways that are found or crossed off" {
+  var game = Game(:easy, 3)
+  _ = game.remark("B 1 35")
+  expect game.remark("reveal B").starts_with("10+26 pays for B")
+
+  game = Game(:easy, 3)
+  for line in ["reveal A", "reveal B"] { _ = game.remark(line) }
+  expect game.remark("reveal B") == "There's nothing left to find for B."
+  expect game.remark("notes").ends_with("B: 0 still to find; needs 1c, 35c\n  1+35")
+}
+
+test "help explains notes and reveal" {
+  var game = sample_game()
+  help = game.remark("help")
+  expect help.contains("\nnotes ") and help.contains("\nreveal A ")
 }
 
 test "stamps that don't all fit are all refused" {

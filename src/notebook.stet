@@ -54,10 +54,14 @@ pub fn Notebook.found_ways(self, coconut: Size) -> List<Way> {
   @ways[coconut].filter(way => @is_found(coconut, way))
 }
 
+fn Notebook.is_to_find(self, coconut: Size, way: Way) -> Bool {
+  @is_left(coconut, way) and not @is_found(coconut, way)
+}
+
 pub fn Notebook.still_to_find(self, coconut: Size) -> Int {
   require coconut < @ways.size
 
-  @ways[coconut].count(way => @is_left(coconut, way) and not @is_found(coconut, way))
+  @ways[coconut].count(way => @is_to_find(coconut, way))
 }
 
 // Finds the way on each accepted coconut. Returns those that are new, in the coconuts' order.
@@ -72,6 +76,16 @@ pub fn Notebook.note_accepted(edit self, board: Board) -> List<Find> {
   @found.extend(fresh)
   @settle_needs()
   fresh
+}
+
+// Finds the first of a coconut's ways that's still to find, if there is one.
+pub fn Notebook.reveal_way(edit self, coconut: Size) -> Way? {
+  require coconut < @ways.size
+
+  way = try @ways[coconut].first_where(way => @is_to_find(coconut, way))
+  @found.push(Find { coconut, way })
+  @settle_needs()
+  way
 }
 
 pub fn Notebook.note_hint(edit self, hinted: Settled) {
