@@ -76,6 +76,17 @@ def send_huge_input():
     assert game.stdout.count(b"needs it") == 100_000
 
 
+def flood_the_notebook():
+    typed = b"reveal" + b" a" * 2_000_000 + b"\n"
+    typed += b"reveal a\nreveal b\nreveal c\nreveal d\nnotes\n" * 20_000
+    command = [PROGRAM, "-l", "hard", "-d", "1"]
+    game = subprocess.run(command, input=typed, capture_output=True, check=True)
+    assert game.stdout.count(b"Name one coconut to reveal.") == 1
+    notes = game.stdout.rsplit(b"nothing left to find for D.\n", 1)[1].splitlines()
+    assert sum(b": 0 still to find; needs" in line for line in notes) == 4, notes
+    assert sum(line[:1] == b" " and b"(no: " not in line for line in notes) == 4, notes
+
+
 def give_unreadable_input():
     folder = os.open(".", os.O_RDONLY)
     game = subprocess.run([PROGRAM, "-d", "1"], stdin=folder, capture_output=True, text=True)
@@ -100,5 +111,6 @@ def lose_the_output():
 
 play_deals()
 send_huge_input()
+flood_the_notebook()
 give_unreadable_input()
 lose_the_output()
