@@ -17,20 +17,49 @@ pub data Solution {
 }
 
 // Whether `other` is this puzzle with a coconut paid for.
-spec fn pays(other: Board, board: Board, coconut: Size) -> Bool {
+pub spec fn pays(other: Board, board: Board, coconut: Size) -> Bool {
   is_same_puzzle(other, board) and coconut < other.coconuts.size and other.is_accepted(coconut)
 }
 
 // Whether a way has just the stamps that a coconut carries, among the first `count` stamps.
-spec fn agrees(way: [Size], other: Board, coconut: Size, count: Int) -> Bool {
+pub spec fn agrees(way: [Size], other: Board, coconut: Size, count: Int) -> Bool {
   count <= other.pieces.size
     and way.all(stamp => stamp < other.pieces.size)
     and every i in 0..count { way.has(i) == (other.pieces[i].holder() == coconut) }
 }
 
 // Whether the stamps that a coconut carries are one of these ways.
-spec fn is_listed(ways: [Way], other: Board, coconut: Size) -> Bool {
+pub spec fn is_listed(ways: [Way], other: Board, coconut: Size) -> Bool {
   any way in ways { agrees(way, other, coconut, other.pieces.size) }
+}
+
+// Whether a coconut can carry just these stamps, and be accepted. They're in the drawer's order.
+pub spec fn is_way(way: [Size], board: Board, coconut: Size) -> Bool {
+  is_rising(way, board.pieces.size) and any other: Board {
+    pays(other, board, coconut) and agrees(way, other, coconut, other.pieces.size)
+  }
+}
+
+// Whether `a` has the earlier stamp where two ways first differ, or runs out there.
+spec fn precedes(a: [Size], b: [Size]) -> Bool {
+  any at in 0..b.size {
+    at <= a.size and (every i in 0..at { a[i] == b[i] }) and (at == a.size or a[at] < b[at])
+  }
+}
+
+// Whether these are all of a coconut's ways and nothing else, in order, and so with no repeats.
+pub spec fn lists_the_ways(ways: [Way], board: Board, coconut: Size) -> Bool {
+  (every other: Board {
+    if pays(other, board, coconut) { is_listed(ways, other, coconut) }
+  })
+    and (every way in ways { is_way(way, board, coconut) })
+    and is_in_order(ways, 0)
+}
+
+spec fn is_in_order(ways: [Way], from: Size) -> Bool {
+  every i in from..ways.size {
+    every j in from..i { precedes(ways[j], ways[i]) }
+  }
 }
 
 // Whether every answer to the puzzle gives each coconut just its load.
@@ -54,9 +83,7 @@ spec fn keeps_every_answer(ways: [List<Way>], board: Board) -> Bool {
 // Every way to pay for a coconut from a full drawer, ignoring the other coconuts.
 pub fn ways_to_pay(board: Board, coconut: Size) -> List<Way> {
   require coconut < board.coconuts.size and board.pieces.all(piece => piece.spot is none)
-  claim every other: Board {
-    if pays(other, board, coconut) { is_listed(result, other, coconut) }
-  }
+  claim lists_the_ways(result, board, coconut)
 
   var ways = List<Way>(), chosen = List<Size>()
   extend_way(board, coconut, edit chosen, edit ways)
@@ -73,6 +100,13 @@ fn extend_way(board: Board, coconut: Size, edit chosen: Way, edit ways: List<Way
       is_listed(ways, other, coconut)
     }
   }
+
+  spec had = (old ways).size
+  claim every i in had..ways.size {
+    is_way(ways[i], board, coconut) and chosen.is_prefix_of(ways[i])
+  }
+
+  claim is_in_order(ways, had)
 
   value = chosen.sum(stamp => board.pieces[stamp].stamp.value)
   size = chosen.sum(stamp => board.pieces[stamp].stamp.size)
@@ -98,7 +132,10 @@ fn extend_way(board: Board, coconut: Size, edit chosen: Way, edit ways: List<Way
 
   if value == board.rates.price(board.coconuts[coconut].grams + grams) {
     var trial = copy board
-    if trial.stick(coconut, chosen) { ways.push(chosen) }
+    if trial.stick(coconut, chosen) {
+      proof shows_a_way(board, trial, coconut, chosen)
+      ways.push(chosen)
+    }
   }
 
   // An exact set goes on too, since one more stamp may tip it into a band that it pays exactly.
@@ -115,9 +152,24 @@ fn extend_way(board: Board, coconut: Size, edit chosen: Way, edit ways: List<Way
       }
     }
 
+    // The ways so far go on from the chosen stamps with an earlier stamp than this, if with any.
+    invariant every i in had..ways.size {
+      is_way(ways[i], board, coconut)
+        and chosen.is_prefix_of(ways[i])
+        and (ways[i].size == chosen.size or ways[i][chosen.size] < stamp)
+    }
+
+    invariant is_in_order(ways, had)
+
+    spec earlier = ways
     chosen.push(stamp)
     extend_way(board, coconut, edit chosen, edit ways)
     _ = chosen.pop()
+    prove every i in earlier.size..ways.size {
+      every j in had..earlier.size { precedes(ways[j], ways[i]) }
+    } by {
+      part_after(chosen, ways[j], ways[i])
+    }
   }
 }
 

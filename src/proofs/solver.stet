@@ -1,4 +1,4 @@
-// Why the solver misses no way to pay.
+// Why the solver misses no way to pay, and lists nothing else.
 part of solver
 
 // Where the drawer goes on after the chosen stamps.
@@ -62,4 +62,26 @@ proof fn whole_payment(board: Board, other: Board, coconut: Size, chosen: [Size]
   claim grams == other.weight(coconut)
 
   totals_agree(board, other, coconut, chosen, board.pieces.size)
+}
+
+// Stamps that add up to their rate, and that went on a bare coconut, are a way.
+proof fn shows_a_way(board: Board, trial: Board, coconut: Size, chosen: [Size]) {
+  require is_same_puzzle(trial, board) and coconut < board.coconuts.size
+  require is_rising(chosen, board.pieces.size) and agrees(chosen, trial, coconut, board.pieces.size)
+  require board.coconuts[coconut].grams + chosen.sum(stamp => board.pieces[stamp].stamp.grams)
+    <= Int.max_value()
+  require chosen.sum(stamp => board.pieces[stamp].stamp.value) == board.rates.price(
+    board.coconuts[coconut].grams + chosen.sum(stamp => board.pieces[stamp].stamp.grams)
+  )
+  claim is_way(chosen, board, coconut)
+
+  totals_agree(board, trial, coconut, chosen, board.pieces.size)
+  prove pays(trial, board, coconut)
+}
+
+// Two ways that start alike are ordered by what comes next.
+proof fn part_after(start: [Size], a: [Size], b: [Size]) {
+  require start.is_prefix_of(a) and start.is_prefix_of(b) and b.size > start.size
+  require a.size == start.size or a[start.size] < b[start.size]
+  claim precedes(a, b)
 }
