@@ -11,8 +11,9 @@ pub type Deal {
   // Every deal can be finished from the drawer provided.
   claim @start.pieces.all(piece => piece.spot is none)
   claim is_same_puzzle(@answer, @start) and @answer.is_finished()
-  // The player can name every stamp, so the answer can be typed.
-  claim has_distinct_values(@start)
+  // The player can name every stamp, so the answer can be typed. The notebook relies on the
+  // cheapest coming first.
+  claim has_rising_values(@start)
   // There's no other answer: any way to finish has the same stamps on the same coconuts.
   claim every other: Board {
     if is_answer(other, @start) {
@@ -20,16 +21,16 @@ pub type Deal {
     }
   }
 
-pub spec fn has_distinct_values(board: Board) -> Bool {
+pub spec fn has_rising_values(board: Board) -> Bool {
   every i in 0..board.pieces.size {
-    every j in 0..i { board.pieces[j].stamp.value != board.pieces[i].stamp.value }
+    every j in 0..i { board.pieces[j].stamp.value < board.pieces[i].stamp.value }
   }
 }
 
 // Plays a solution by the player's own moves, and makes a deal only if that finishes the puzzle.
 pub fn Deal.checked(start: Board, solution: Solution) -> Deal? {
   require start.pieces.all(piece => piece.spot is none)
-  proved require has_distinct_values(start)
+  proved require has_rising_values(start)
   proved require leaves_no_choice(solution.loads, start)
 
   var answer = copy start

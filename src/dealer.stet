@@ -1,7 +1,7 @@
 // Makes up deals. The same level and number always give the same one.
 import random { Rng }
 import ./board { Board }
-import ./deal { Deal, has_distinct_values }
+import ./deal { Deal, has_rising_values }
 import ./postage { Area, Band, Cents, Coconut, Rates, Stamp }
 import ./solver
 
@@ -54,7 +54,7 @@ fn glue_raises_a_price(found: Deal) -> Bool {
 // Draws a puzzle that has an answer, and perhaps several. No two of its stamps have the same value,
 // because that's how the player names them.
 fn propose(level: Level, edit rng: Rng) -> Board? {
-  claim if result is some(board) { has_distinct_values(board) }
+  claim if result is some(board) { has_rising_values(board) }
 
   rates = draw_rates(level, edit rng)
   var loads = copy level.loads, coconuts = List<Coconut>(), stamps = List<Stamp>()
