@@ -1,6 +1,6 @@
 // A puzzle that's known to have exactly one answer.
 import ./board { Board, is_answer, is_same_puzzle }
-import ./solver { Solution, answers_are_alike, leaves_no_choice }
+import ./solver { Solution, answers_are_alike, leaves_no_choice, needs_no_guessing }
 
 pub type Deal {
   pub readonly start: Board,
@@ -20,6 +20,8 @@ pub type Deal {
       every i in 0..other.pieces.size { other.pieces[i].holder() == @answer.pieces[i].holder() }
     }
   }
+  // Crossing off ways always leads to it.
+  claim needs_no_guessing(@start)
 
 pub spec fn has_rising_values(board: Board) -> Bool {
   every i in 0..board.pieces.size {
@@ -31,7 +33,7 @@ pub spec fn has_rising_values(board: Board) -> Bool {
 pub fn Deal.checked(start: Board, solution: Solution) -> Deal? {
   require start.pieces.all(piece => piece.spot is none)
   proved require has_rising_values(start)
-  proved require leaves_no_choice(solution.loads, start)
+  proved require leaves_no_choice(solution.loads, start) and needs_no_guessing(start)
 
   var answer = copy start
   for coconut, load in solution.loads {

@@ -52,7 +52,7 @@ pub spec fn lists_the_ways(ways: [Way], board: Board, coconut: Size) -> Bool {
   (every other: Board {
     if pays(other, board, coconut) { is_listed(ways, other, coconut) }
   })
-    and (every way in ways { is_way(way, board, coconut) })
+    and (every way: Way { ways.has(way) == is_way(way, board, coconut) })
     and is_in_order(ways, 0)
 }
 
@@ -67,6 +67,31 @@ pub spec fn leaves_no_choice(loads: [Way], board: Board) -> Bool {
   loads.size == board.coconuts.size and every other: Board {
     if is_answer(other, board) {
       every coconut in 0..loads.size { agrees(loads[coconut], other, coconut, other.pieces.size) }
+    }
+  }
+}
+
+// Whether these are some of each coconut's ways, and nothing more can be crossed off: if a stamp
+// is in all that one coconut has left, it's in none of another's.
+pub spec fn is_at_a_stop(left: [List<Way>], board: Board) -> Bool {
+  left.size == board.coconuts.size and every coconut in 0..left.size {
+    (every way in left[coconut] { is_way(way, board, coconut) }) and every stamp: Size {
+      if left[coconut].all(way => way.has(stamp)) {
+        every other in 0..left.size {
+          other == coconut or left[other].all(way => not way.has(stamp))
+        }
+      }
+    }
+  }
+}
+
+// Whether crossing off, in any order, only stops when no coconut has two ways left.
+pub spec fn needs_no_guessing(board: Board) -> Bool {
+  every left: List<List<Way>> {
+    if is_at_a_stop(left, board) {
+      every coconut in 0..left.size {
+        every way in left[coconut] { way == left[coconut][0] }
+      }
     }
   }
 }
@@ -87,6 +112,12 @@ pub fn ways_to_pay(board: Board, coconut: Size) -> List<Way> {
 
   var ways = List<Way>(), chosen = List<Size>()
   extend_way(board, coconut, edit chosen, edit ways)
+  prove every way: Way {
+    if is_way(way, board, coconut) { ways.has(way) }
+  } by {
+    way_is_listed(way, ways, board, coconut)
+  }
+
   ways
 }
 
@@ -178,6 +209,7 @@ fn extend_way(board: Board, coconut: Size, edit chosen: Way, edit ways: List<Way
 pub fn solve(board: Board) -> Solution? {
   proved require board.pieces.all(piece => piece.spot is none)
   claim if result is some(solution) { leaves_no_choice(solution.loads, board) }
+  claim if result is not none { needs_no_guessing(board) }
 
   var ways = List.filled_by(board.coconuts.size, coconut => ways_to_pay(board, coconut))
   dead_ends = ways.sum(left => left.size - 1)
@@ -185,6 +217,15 @@ pub fn solve(board: Board) -> Solution? {
   var order = List<Size>()
   while next_need(ways, order) is some((coconut, stamp)) {
     invariant keeps_every_answer(ways, board)
+
+    // Whoever crosses off until they have to stop has crossed off all that the solver has.
+    invariant every left: List<List<Way>> {
+      if is_at_a_stop(left, board) {
+        every other in 0..left.size {
+          every way in left[other] { ways[other].has(way) }
+        }
+      }
+    }
 
     // Every answer has this stamp on this coconut, so no other coconut's way in an answer uses it.
     prove every answer: Board {

@@ -85,3 +85,36 @@ proof fn part_after(start: [Size], a: [Size], b: [Size]) {
   require a.size == start.size or a[start.size] < b[start.size]
   claim precedes(a, b)
 }
+
+// A set of stamps can be written in only one way, so it's in the list just as it's written.
+proof fn way_is_listed(way: [Size], ways: [Way], board: Board, coconut: Size) {
+  require is_way(way, board, coconut) and every listed in ways { is_way(listed, board, coconut) }
+  require every other: Board {
+    if pays(other, board, coconut) { is_listed(ways, other, coconut) }
+  }
+
+  claim any listed in ways { listed == way }
+
+  prove every other: Board {
+    every listed in ways {
+      if pays(other, board, coconut)
+          and agrees(way, other, coconut, other.pieces.size)
+          and agrees(listed, other, coconut, other.pieces.size) {
+        listed == way
+      }
+    }
+  } by {
+    same_stamps(listed, way, other, coconut)
+  }
+}
+
+proof fn same_stamps(a: [Size], b: [Size], board: Board, coconut: Size) {
+  require is_rising(a, board.pieces.size) and agrees(a, board, coconut, board.pieces.size)
+  require is_rising(b, board.pieces.size) and agrees(b, board, coconut, board.pieces.size)
+  claim a == b
+
+  prove every stamp in a { b.has(stamp) }
+  prove every stamp in b { a.has(stamp) }
+
+  same_members_sorted(a, b, (x, y) => x < y)
+}
