@@ -39,11 +39,13 @@ pub type Game {
 }
   // Until the next deal, the player keeps the stamps, coconuts and rates that were dealt.
   claim is_same_puzzle(@board, @deal.start)
+  // The notebook is this deal's, and has settled every stamp that it can.
+  claim @notebook.puzzle == @deal.start and @notebook.is_worked_out()
 
 pub fn Game.new(level: Level, number: Number) -> Game {
   claim result.level == level and result.number == number and result.hints_taken == 0
   claim identical(result.deal, dealer.deal(level, number))
-  claim identical(result.board, result.deal.start)
+  claim identical(result.board, result.deal.start) and result.notebook.is_blank()
 
   dealt = dealer.deal(level, number)
   Game { level, number, board: dealt.start, notebook: Notebook(dealt.start), deal: dealt }

@@ -56,7 +56,7 @@ pub spec fn lists_the_ways(ways: [Way], board: Board, coconut: Size) -> Bool {
     and is_in_order(ways, 0)
 }
 
-spec fn is_in_order(ways: [Way], from: Size) -> Bool {
+pub spec fn is_in_order(ways: [Way], from: Size) -> Bool {
   every i in from..ways.size {
     every j in from..i { precedes(ways[j], ways[i]) }
   }

@@ -118,3 +118,11 @@ proof fn same_stamps(a: [Size], b: [Size], board: Board, coconut: Size) {
 
   same_members_sorted(a, b, (x, y) => x < y)
 }
+
+// The stamps on an accepted coconut are one of its ways.
+pub proof fn accepted_is_a_way(other: Board, board: Board, coconut: Size, way: [Size]) {
+  require pays(other, board, coconut) and way == other.stamps_on(coconut)
+  claim is_way(way, board, coconut) and agrees(way, other, coconut, other.pieces.size)
+
+  prove agrees(way, other, coconut, other.pieces.size)
+}
