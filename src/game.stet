@@ -4,7 +4,7 @@ import ./command { Command, Mistake }
 import ./deal { Deal }
 import ./dealer { Level, Number }
 import ./hints { Hint }
-import ./notebook { Notebook, Settled }
+import ./notebook { Notebook, Settled, first_missing, has_noted_hint, has_noted_move, has_revealed }
 import ./notebook_view
 import ./view
 
@@ -62,12 +62,13 @@ pub fn Game.opening(self) -> Text {
 }
 
 // Whether `after` is the same game, but with these stamps on that coconut, or in the drawer if it's
-// none. Every other stamp is on the coconut that it was on.
+// none. Every other stamp is on the coconut that it was on, and the notebook has kept up.
 spec fn has_moved(after: Game, before: Game, stamps: [Size], to: Size?) -> Bool {
   after.level == before.level
     and after.number == before.number
     and after.hints_taken == before.hints_taken
     and identical(after.deal, before.deal)
+    and has_noted_move(after.notebook, before.notebook, after.board)
     and after.board.pieces.size == before.board.pieces.size
     and every i, piece in before.board.pieces {
       after.board.pieces[i].holder() == if stamps.has(i) { to } else { piece.holder() }
@@ -84,6 +85,20 @@ spec fn has_counted_a_hint(after: Game, before: Game) -> Bool {
 
 spec fn is_the_hint(text: Str, game: Game) -> Bool {
   hints.next(game.deal, game.board) is some(hint) and text == describe(hint, game.board)
+}
+
+spec fn has_settled_the_hint(after: Game, before: Game) -> Bool {
+  hints.next(before.deal, before.board) is some(hint)
+    and has_noted_hint(after.notebook, before.notebook, Settled {
+      stamp: hint.stamp,
+      needed_by: hint.needed_by,
+    })
+}
+
+// A reveal finds a way and counts as a hint, or if there's none to find, changes nothing.
+spec fn has_revealed_a_way(after: Game, before: Game, coconut: Size) -> Bool {
+  if first_missing(before.notebook, coconut) is none { return identical(after, before) }
+  has_counted_a_hint(after, before) and has_revealed(after.notebook, before.notebook, coconut)
 }
 
 spec fn has_no_room(board: Board, coconut: Size, stamps: [Size]) -> Bool {
@@ -111,9 +126,17 @@ pub fn Game.respond(edit self, line: Str) -> Reply fails Mistake {
     if is_posted { fails } else { succeeds and has_moved(self, before, stamps, none) }
   }
 
-  // A hint is counted, and moves nothing.
+  // A hint is counted, settles its stamp, and moves nothing.
   claim if command.parse(line, before.board) returns :hint {
-    if is_posted { fails } else { succeeds and has_counted_a_hint(self, before) }
+    if is_posted {
+      fails
+    } else {
+      succeeds and has_counted_a_hint(self, before) and has_settled_the_hint(self, before)
+    }
+  }
+
+  claim if command.parse(line, before.board) returns :reveal_way(coconut) {
+    if is_posted { fails } else { succeeds and has_revealed_a_way(self, before, coconut) }
   }
 
   // The hint that's put into words is the one for this deal, as its stamps are now.
@@ -200,6 +223,8 @@ fn no_room(board: Board, coconut: Size, stamps: [Size]) -> Text {
 
 fn Game.peel(edit self, stamps: [Size]) -> Text {
   claim if fails { identical(self, old self) }
+  claim fails == (old self).board.is_finished()
+  claim if succeeds { has_moved(self, old self, stamps, none) }
 
   @refuse_if_posted()
   before = copy @board
@@ -209,7 +234,11 @@ fn Game.peel(edit self, stamps: [Size]) -> Text {
 
 fn Game.hint(edit self) -> Text {
   claim if fails { identical(self, old self) }
+  claim fails == (old self).board.is_finished()
   claim if succeeds { is_the_hint(result, old self) }
+  claim if succeeds {
+    has_counted_a_hint(self, old self) and has_settled_the_hint(self, old self)
+  }
 
   @refuse_if_posted()
   hint = hints.next(@deal, @board) else panic("an unfinished deal has a hint")
@@ -219,6 +248,10 @@ fn Game.hint(edit self) -> Text {
 }
 
 fn Game.reveal_way(edit self, coconut: Size) -> Text {
+  claim if fails { identical(self, old self) }
+  claim fails == (old self).board.is_finished()
+  claim if succeeds { has_revealed_a_way(self, old self, coconut) }
+
   @refuse_if_posted()
   letter = view.letter(coconut)
   way = @notebook.reveal_way(coconut) else return "There's nothing left to find for {letter}."
@@ -239,6 +272,9 @@ fn describe(hint: Hint, board: Board) -> Text {
 
 // Notes the ways that a move has found, and shows the board with those and each price that changed.
 fn Game.report(edit self, before: Board, take remarks: List<Text>) -> Text {
+  claim identical(self, Game { ..old self, notebook: @notebook })
+  claim has_noted_move(@notebook, (old self).notebook, @board)
+
   for coconut in 0..@board.coconuts.size {
     (was, now) = (before.owed(coconut), @board.owed(coconut))
     weighing = "At {@board.weight(coconut)}g, {view.letter(coconut)}"

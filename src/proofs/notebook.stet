@@ -97,12 +97,14 @@ spec fn has_worked_on(after: Notebook, before: Notebook, given: [Settled]) -> Bo
 }
 
 pub spec fn has_noted_move(after: Notebook, before: Notebook, board: Board) -> Bool {
+  opaque
   before.found.is_prefix_of(after.found)
     and are_fresh(after.found[before.found.size..], before.found, board, board.coconuts.size)
     and has_worked_on(after, before, before.settled)
 }
 
 pub spec fn has_noted_hint(after: Notebook, before: Notebook, hinted: Settled) -> Bool {
+  opaque
   if any known in before.settled { known.stamp == hinted.stamp } { return identical(after, before) }
   after.found == before.found and has_worked_on(after, before, before.settled + [hinted])
 }
@@ -114,6 +116,7 @@ pub spec fn first_missing(book: Notebook, coconut: Size) -> Way? {
 }
 
 pub spec fn has_revealed(after: Notebook, before: Notebook, coconut: Size) -> Bool {
+  opaque
   way = first_missing(before, coconut) else return identical(after, before)
   after.found == before.found + [Find { coconut, way }]
     and has_worked_on(after, before, before.settled)
