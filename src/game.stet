@@ -6,6 +6,7 @@ import ./dealer { Level, Number }
 import ./hints { Hint }
 import ./notebook { Notebook, Settled, first_missing, has_noted_hint, has_noted_move, has_revealed }
 import ./notebook_view
+import ./solver { Way, agrees, is_way }
 import ./view
 
 pub const rules = """
@@ -302,4 +303,21 @@ fn Game.progress(self) -> Text {
 
   accepted = List.filled_by(@board.coconuts.size, coconut => @board.is_accepted(coconut))
   "{accepted.count(is_accepted => is_accepted)} of {accepted.size} coconuts accepted."
+}
+
+// In any game, the notebook agrees with the answer.
+pub proof fn the_notebook_is_never_wrong(game: Game, coconut: Size, way: Way) {
+  require coconut < game.deal.start.coconuts.size and is_way(way, game.deal.start, coconut)
+
+  spec (book, answer) = (game.notebook, game.deal.answer)
+  spec is_the_answer = agrees(way, answer, coconut, answer.pieces.size)
+  spec is_left = book.objection(coconut, way) is none
+  spec is_all_found = every other in 0..answer.coconuts.size { book.still_to_find(other) == 0 }
+  claim if is_the_answer { is_left }
+  claim if is_all_found and is_left { is_the_answer }
+  claim every stamp in book.settled_for(coconut) { answer.pieces[stamp].holder() == coconut }
+  claim every stamp in book.settled_for(none) { answer.pieces[stamp].holder() is none }
+
+  notebook.keeps_the_answer(book, answer, coconut)
+  if is_all_found and is_left { notebook.leaves_only_the_answer(book, answer, coconut, way) }
 }

@@ -4,7 +4,9 @@
 part proofs/notebook
 
 import ./board { Board, is_answer, is_same_puzzle }
-import ./solver { Way, agrees, is_in_order, lists_the_ways }
+import ./solver {
+  Way, agrees, is_at_a_stop, is_in_order, is_way, lists_the_ways, needs_no_guessing,
+}
 
 // A way that the player knows to pay for a coconut.
 pub data Find { coconut: Size, way: Way }

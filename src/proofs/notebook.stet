@@ -144,3 +144,61 @@ proof fn need_is_true(book: Notebook, need: Settled) {
     }
   }
 }
+
+spec fn ways_left(book: Notebook, coconut: Size) -> List<Way> {
+  if coconut >= book.ways.size { return [] }
+  book.ways[coconut].filter(way => not is_crossed_off(book.settled, coconut, way))
+}
+
+// With every way found, the notebook crosses off as the solver does, and so it gets as far.
+pub proof fn leaves_only_the_answer(book: Notebook, answer: Board, coconut: Size, way: Way) {
+  require is_answer(answer, book.puzzle) and needs_no_guessing(book.puzzle) and book.is_worked_out()
+  require every other in 0..book.puzzle.coconuts.size { book.still_to_find(other) == 0 }
+  require coconut < book.puzzle.coconuts.size
+  require is_way(way, book.puzzle, coconut) and book.objection(coconut, way) is none
+  claim agrees(way, answer, coconut, answer.pieces.size)
+
+  spec left = List.filled_by(book.ways.size, other => ways_left(book, other))
+  has_come_to_a_stop(book, answer, left)
+  keeps_the_answer(book, answer, coconut)
+  prove left[coconut].has(way)
+  prove every kept in left[coconut] { kept == way }
+}
+
+// A stamp that's in all of one coconut's ways is settled for it, and so has crossed off the
+// others'.
+proof fn has_come_to_a_stop(book: Notebook, answer: Board, left: [List<Way>]) {
+  require is_answer(answer, book.puzzle) and book.is_worked_out() and left.size == book.ways.size
+  require every coconut in 0..left.size {
+    book.still_to_find(coconut) == 0 and left[coconut] == ways_left(book, coconut)
+  }
+
+  claim is_at_a_stop(left, book.puzzle)
+
+  prove every coconut in 0..left.size {
+    every stamp: Size {
+      every other in 0..left.size {
+        if other != coconut and left[coconut].all(way => way.has(stamp)) {
+          left[other].all(way => not way.has(stamp))
+        }
+      }
+    }
+  } by {
+    shared_stamp_is_settled(book, answer, coconut, stamp)
+    prove every way in left[other] {
+      not is_against(Settled { stamp, needed_by: coconut }, other, way)
+    }
+  }
+}
+
+proof fn shared_stamp_is_settled(book: Notebook, answer: Board, coconut: Size, stamp: Size) {
+  require is_answer(answer, book.puzzle) and book.is_worked_out()
+  require coconut < book.ways.size and book.still_to_find(coconut) == 0
+  require ways_left(book, coconut).all(way => way.has(stamp))
+  claim book.settled.has(Settled { stamp, needed_by: coconut })
+
+  keeps_the_answer(book, answer, coconut)
+  prove every way in book.ways[coconut] { not is_missing(book, coconut, way) }
+  prove follows(book, book.settled, coconut, stamp)
+  prove stamp < answer.pieces.size and answer.pieces[stamp].holder() == coconut
+}
