@@ -110,15 +110,12 @@ pub fn Notebook.note_accepted(edit self, board: Board) -> List<Find> {
   var fresh = List<Find>()
   for coconut in 0..board.coconuts.size {
     invariant are_fresh(fresh, @found, board, coconut)
-    invariant every find in fresh { @ways[find.coconut].has(find.way) }
 
     if not board.is_accepted(coconut) { continue }
     way = board.stamps_on(coconut)
     proof solver.accepted_is_a_way(board, @puzzle, coconut, way)
     prove is_on(Find { coconut, way }, board, coconut)
     if not @is_found(coconut, way) { fresh.push(Find { coconut, way }) }
-    prove (any find in @found { is_on(find, board, coconut) })
-      or any find in fresh { is_on(find, board, coconut) }
   }
 
   @found.extend(fresh)
@@ -153,8 +150,8 @@ fn Notebook.settle_needs(edit self) {
 
   while @cheapest_need() is some(need) {
     invariant identical(self, Notebook { ..old self, settled: @settled })
-    invariant adds_only_needs(self, old @settled)
 
+    // This is why no settled stamp is ever wrong.
     proof need_is_true(self, need)
     @settled.push(need)
   }

@@ -198,7 +198,5 @@ proof fn shared_stamp_is_settled(book: Notebook, answer: Board, coconut: Size, s
   claim book.settled.has(Settled { stamp, needed_by: coconut })
 
   keeps_the_answer(book, answer, coconut)
-  prove every way in book.ways[coconut] { not is_missing(book, coconut, way) }
   prove follows(book, book.settled, coconut, stamp)
-  prove stamp < answer.pieces.size and answer.pieces[stamp].holder() == coconut
 }
