@@ -61,8 +61,8 @@
   settled for it. After each move, hint or reveal, the cheapest such stamp of any coconut is
   settled, again and again until there's none.
 - `notes` is free, and shows no board. Each coconut's heading counts its ways that are left and not
-  found, and lists its settled stamps, cheapest first. Its found ways follow, in order. The last line
-  lists the spares that hints have named, cheapest first, if there are any.
+  found, and lists its settled stamps, cheapest first. Its found ways follow, in order. The last
+  line lists the spares that hints have named, cheapest first, if there are any.
 - A found way that's crossed off ends in `(no: A needs the 26c)`, `(no: the 17c is a spare)` or
   `(no: it lacks the 8c)`. Of the stamps that rule it out, that's the one settled earliest.
 - `reveal A` finds the first of A's ways that's left and not found, says only that it pays for A but

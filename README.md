@@ -46,6 +46,19 @@ Each dotted row is a patch, with its size beside it. Stamps can share a patch if
 | `new`, `new hard`, `new hard 7` | start another deal. A level and a number always give the same one |
 | `look`, `help`, `quit` | see the board, read the rules, or leave |
 
+## The notebook
+A way is a set of stamps that fits a coconut and pays for it exactly. You do the arithmetic, and the
+game notes each way that you find. Type `A 14 26` and `notes` after the example above:
+
+    A: 0 still to find; needs 8c, 14c, 26c
+      8+14+26
+    B: 1 still to find
+      10+26 (no: A needs the 26c)
+
+A stamp is settled when a hint names it, or when you've found all the ways that are left for a
+coconut and it's in every one. Ways that disagree with a settled stamp are crossed off, and no
+longer count as still to find. [NOTES.md](NOTES.md) has the exact rules.
+
 ## What's proved
 The proofs run from a command, once a line has been read as one, to the state of the game. They
 don't cover reading the line or writing the reply, and don't rule out a panic or an endless search.
@@ -57,17 +70,31 @@ that makes no sense, such as peeling a stamp that's in the drawer.
 - No stamp pays twice or goes missing: the coconuts and the drawer always add up to what was dealt.
 - No patch holds more than it has room for. Stamps are refused for lack of room only if there's no
   way at all to arrange them, and the ones that the coconut has, on its patches.
-- Sticking and peeling change the coconut of just the stamps that they name. `hint` only adds to the
-  count of hints, `look` and `help` change nothing, and `new` starts afresh.
+- Sticking and peeling change the coconut of just the stamps that they name. `hint` and `reveal`
+  change only the notebook and the count of hints. `notes`, `look` and `help` change nothing, and
+  `new` starts afresh, with an empty notebook.
 - A line that's refused changes nothing. Once it has been read as a command, it's refused only for
-  lack of room, or because it's a stick, a peel or a hint after the deal is finished.
-- No two stamps in a deal have the same value, so each has a name of its own.
+  lack of room, or because it's a stick, a peel, a hint or a reveal after the deal is finished.
+- The drawer is cheapest first, and no two of its stamps have the same value, so each has a name of
+  its own.
 - No deal has a second answer: any way to finish it has the same stamps on the same coconuts.
+- No deal needs guessing. Cross off the ways that use a stamp which another coconut can't do
+  without, in any order, and you can go on until each coconut has one way left.
 - There's a hint until the deal is finished, and it never misleads: its stamp is out of place, and
   any answer has that stamp where the hint says. It's about a stamp on the wrong coconut if there is
   one, and about one in the drawer only if no spare is stuck on.
 - From any position, there's room to do what each hint asks, and doing so finishes the deal within
   two hints for each stamp.
+- The notebook's counts are exact: it has each of a coconut's ways once, in order, and nothing else,
+  and counts those that are neither crossed off nor found.
+- It never crosses off a way of the answer, and every settled stamp is where the answer has it. When
+  nothing is still to find for any coconut, only the answer is left.
+- A way is found just when a move leaves it on an accepted coconut, or a reveal picks it as the
+  first that's still to find. A reveal counts as a hint exactly when it finds one. The ways that the
+  notebook lists for a coconut are the found ones, in order.
+- A stamp is settled just when a hint names it, or it's the cheapest unsettled one that's in all of
+  a coconut's remaining ways, all of them found. It stays settled. The reason for crossing off a way
+  is the earliest settled stamp that rules it out.
 - When the dealer draws a deal's number, it's from 1 to 99,999.
 
 ## What's checked as it runs
@@ -77,8 +104,8 @@ the deal, and it's proved that no deal skips that check.
 ## What's only tested
 - The dealer always comes up with a deal. It has its level's coconuts and dead ends, two spares, and
   a rate that the stamps' weight raises. Tests try a few hundred deals.
-- The answer can be found without guessing. The dealer offers only what its solver reaches by
-  crossing off ways to pay, and examples test that solver's steps.
+- The text of `notes`, of a reveal and of the `Noted` lines says what the notebook holds, and gives
+  away no more. Tests compare it with a slow notebook's, on random games.
 - A level and a number keep their deal from one release to the next. Tests hold over 400 deals, and
   the example above, to what they are today.
 - A move does what its words say and nothing else, and the examples in the opening and in

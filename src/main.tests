@@ -68,3 +68,15 @@ test "the README's example ends as the README shows" with scenarios {
     expect played.exit_code == 0 and played.stdout.ends_with(shown)
   })
 }
+
+test "the README's notebook is the one that its example leads to" with scenarios {
+  (_, some(rest)) = readme.cut_text("Type `A 14 26` and `notes` after the example above:\n")
+    else panic("the README says what to type")
+  shown = rest.cut_text("\nA stamp is settled").0.replace("\n    ", "\n")
+  expect shown.starts_with("\nA: 0 still to find")
+
+  with_game(() => {
+    played = run_command("--level easy --deal 3", input: "A 8\nB 10 26\nhint\nA 14 26\nnotes\n")
+    expect played.exit_code == 0 and played.stdout.ends_with(shown)
+  })
+}
