@@ -1,8 +1,11 @@
 # Notes
 
 ## Open questions about the spec
-- **Does `reveal A A` name just one coconut?** Here it doesn't, and is refused, as `A A 8` is. A
-  reveal costs a hint, so the game doesn't guess.
+- **Should the commands before a complaint stand?** The ticket says only that nothing after one is
+  carried out. Here they don't stand, because of rule 6: `A 8; B 99` leaves the 8c in the drawer,
+  and the reply is the complaint alone. So a complaint can describe a position that was taken back.
+  The oddest case is a line that finishes the deal and then asks for a hint or a move: it's told
+  that the coconuts are already in the post, and the deal stays unfinished.
 
 ## Rules that must always hold
 1. A coconut is accepted when its stamps add up exactly to the rate for its weight with those stamps
@@ -11,7 +14,8 @@
 3. Every deal can be finished from the drawer provided, and has just one answer.
 4. No patch holds more than it has room for, and stamps that can fit are never refused.
 5. A hint never misleads me, and following the hints always finishes the deal.
-6. A move that's refused, or a line that's mistyped, changes nothing, not even the notebook.
+6. A move that's refused, or a line that's mistyped, changes nothing, not even the notebook. Nor do
+   the other commands on its line.
 7. Only the stamps that I name go on or come off a coconut. `look`, `hint`, `help`, `notes` and
    `reveal` move nothing.
 8. The notebook is never wrong: its counts are exact, it never crosses off a way of the answer, and
@@ -19,6 +23,9 @@
    left.
 9. The notebook gives away only its counts. Every way that it shows was found, and every need
    follows from those ways and my hints.
+10. Commands that are obeyed on one line leave the stamps, the notebook and the count of hints just
+    as they would on separate lines.
+11. A line with no semicolon gets just its one command's reply, with nothing added or left out.
 
 ## Other rules
 - A stamp never lies across two patches. The player names only the coconut, and the game shifts that
@@ -36,7 +43,8 @@
   reveal are refused, and `notes` still works.
 - A hint names a stamp on the wrong coconut first, then a spare that's stuck on, and then a stamp in
   the drawer. It moves nothing. Hints are unlimited, and the ending says how many were taken.
-- The example of a move, in the opening and after a mistyped one, names a stamp that fits on A.
+- The example of a move, in the opening and after a mistyped one, names a stamp that fits on A,
+  as it stands once the mistyped line is taken back.
 - `new` drops the deal without asking, and keeps the level unless it's given one. It empties the
   notebook, even for the same deal. Nothing is saved.
 - A deal's number is from 0 to 2^63 - 1, and a random one is from 1 to 99,999.
@@ -45,6 +53,19 @@
 - A stick that says "off" or "from" is refused, and so is a peel that says "onto" or "to".
 - Quitting or the end of the input exits with 0, unreadable input with 1, and a wrong option with 2.
   If output is lost the exit code is 101, and a closed pipe ends the game quietly, by SIGPIPE.
+
+### Several commands on a line
+- A semicolon separates commands, with or without spaces around it. They're carried out from left
+  to right, and each sees what the one before it did.
+- A part that's empty or only spaces is skipped, and if every part is, the line is a `look`. A part
+  with only small words, commas or plus signs is a `look`, as such a line is.
+- If any of the commands shows the board, the reply starts with it, drawn once, as it stands at the
+  end of the line. The commands' other lines follow in order, with nothing added between them.
+- A count of accepted coconuts is left out if a later command on the line shows the board. The
+  ending is never left out, so a `look` after the last move repeats it.
+- `quit` prints the reply so far and leaves. The rest of the line isn't read, even if it's mistyped.
+- The first complaint is the whole reply, in its usual words. Nothing after it is carried out, not
+  even `quit`, and a hint or a reveal before it is neither shown nor counted.
 
 ### The notebook
 - A way for a coconut is a set of the deal's stamps that fits it and pays for it exactly, wherever
@@ -59,7 +80,7 @@
   or lacks one settled for its own. The other ways are left.
 - Once all the ways left for a coconut are found, an unsettled stamp that's in all of them can be
   settled for it. After each move, hint or reveal, the cheapest such stamp of any coconut is
-  settled, again and again until there's none.
+  settled, again and again until there's none. Finishing a deal settles nothing by itself.
 - `notes` is free, and shows no board. Each coconut's heading counts its ways that are left and not
   found, and lists its settled stamps, cheapest first. Its found ways follow, in order. The last
   line lists the spares that hints have named, cheapest first, if there are any.
@@ -68,4 +89,4 @@
 - `reveal A` finds the first of A's ways that's left and not found, says only that it pays for A but
   may not be the answer, and counts as one hint. If there's none, it says so and doesn't count.
 - A `reveal` that doesn't name just one of the deal's coconuts, and nothing else, gets `Name one
-  coconut to reveal.`, even after the finish.
+  coconut to reveal.`, even after the finish. So does `reveal A A`.
