@@ -6,6 +6,7 @@ import ./dealer { Level, Number }
 import ./hints { Hint }
 import ./notebook { Notebook, Settled, first_missing, has_noted_hint, has_noted_move, has_revealed }
 import ./notebook_view
+import ./reply { Response }
 import ./solver { Way, agrees, is_way }
 import ./view
 
@@ -107,6 +108,17 @@ spec fn has_no_room(board: Board, coconut: Size, stamps: [Size]) -> Bool {
 }
 
 pub fn Game.respond(edit self, line: Str) -> Reply fails Mistake {
+  response = @obey(line) else return :goodbye
+  :say(@write_reply([response]))
+}
+
+fn Game.write_reply(self, responses: [Response]) -> Text {
+  text = reply.write(responses)
+  if reply.shows_board(responses) { @screen(text) } else { text }
+}
+
+// Carries out one command. Returns none if it's to quit.
+fn Game.obey(edit self, line: Str) -> Response? fails Mistake {
   spec before = old self
   spec is_posted = before.board.is_finished()
 
@@ -142,7 +154,7 @@ pub fn Game.respond(edit self, line: Str) -> Reply fails Mistake {
 
   // The hint that's put into words is the one for this deal, as its stamps are now.
   claim if succeeds and command.parse(line, before.board) returns :hint {
-    result is :say(text) and is_the_hint(text, before)
+    result is some(:say(text)) and is_the_hint(text, before)
   }
 
   claim if command.parse(line, before.board) returns :new(level, number) {
@@ -156,22 +168,22 @@ pub fn Game.respond(edit self, line: Str) -> Reply fails Mistake {
 
   // Only quitting ends the game.
   claim if succeeds and command.parse(line, before.board) returns asked {
-    (result is :goodbye) == (asked is :quit)
+    (result is none) == (asked is :quit)
   }
 
   match command.parse(line, @board) {
-    :stick(coconut, stamps) => :say(@stick(coconut, stamps))
-    :peel(stamps) => :say(@peel(stamps))
+    :stick(coconut, stamps) => @stick(coconut, stamps)
+    :peel(stamps) => @peel(stamps)
     :new(level, number) => {
       self = Game(level else @level, number else dealer.random_number())
-      :say(@screen("A fresh row of coconuts rolls in."))
+      :show(["A fresh row of coconuts rolls in."], none)
     }
     :hint => :say(@hint())
     :reveal_way(coconut) => :say(@reveal_way(coconut))
     :notes => :say(notebook_view.write(@notebook, @board))
-    :look => :say(@screen(@progress()))
+    :look => @show_progress([])
     :help => :say("{rules}\n\n{commands}")
-    :quit => :goodbye
+    :quit => none
   }
 }
 
@@ -181,7 +193,7 @@ fn Game.refuse_if_posted(self) {
   }
 }
 
-fn Game.stick(edit self, coconut: Size, stamps: [Size]) -> Text {
+fn Game.stick(edit self, coconut: Size, stamps: [Size]) -> Response {
   claim if fails { identical(self, old self) }
   claim if fails { @board.is_finished() or has_no_room(@board, coconut, stamps) }
   claim if succeeds {
@@ -222,7 +234,7 @@ fn no_room(board: Board, coconut: Size, stamps: [Size]) -> Text {
   "No room on {view.letter(coconut)}: {noun} of size {sizes} won't fit patches of {patches}."
 }
 
-fn Game.peel(edit self, stamps: [Size]) -> Text {
+fn Game.peel(edit self, stamps: [Size]) -> Response {
   claim if fails { identical(self, old self) }
   claim fails == (old self).board.is_finished()
   claim if succeeds { has_moved(self, old self, stamps, none) }
@@ -272,7 +284,7 @@ fn describe(hint: Hint, board: Board) -> Text {
 }
 
 // Notes the ways that a move has found, and shows the board with those and each price that changed.
-fn Game.report(edit self, before: Board, take remarks: List<Text>) -> Text {
+fn Game.report(edit self, before: Board, take remarks: List<Text>) -> Response {
   claim identical(self, Game { ..old self, notebook: @notebook })
   claim has_noted_move(@notebook, (old self).notebook, @board)
 
@@ -292,17 +304,21 @@ fn Game.report(edit self, before: Board, take remarks: List<Text>) -> Text {
     remarks.push("Noted for {view.letter(find.coconut)}: {view.write_way(find.way, @board)}.")
   }
 
-  @screen((remarks + [@progress()]).join("\n"))
+  @show_progress(remarks)
 }
 
-fn Game.progress(self) -> Text {
+// Shows the board and these remarks, and then the ending or the count of accepted coconuts.
+fn Game.show_progress(self, take remarks: List<Text>) -> Response {
   if @board.is_finished() {
     help = if @hints_taken == 0 { "no hints" } else { @hints_taken.with_noun("hint", "hints") }
-    return "Thump! Every coconut is exact, and off they roll. You took {help}.\nType new for another deal, or quit."
+    remarks.push("Thump! Every coconut is exact, and off they roll. You took {help}.")
+    remarks.push("Type new for another deal, or quit.")
+    return :show(remarks, none)
   }
 
   accepted = List.filled_by(@board.coconuts.size, coconut => @board.is_accepted(coconut))
-  "{accepted.count(is_accepted => is_accepted)} of {accepted.size} coconuts accepted."
+  count = accepted.count(is_accepted => is_accepted)
+  :show(remarks, "{count} of {accepted.size} coconuts accepted.")
 }
 
 // In any game, the notebook agrees with the answer.
