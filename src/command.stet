@@ -30,10 +30,17 @@ pub fn example_stamp(board: Board) -> Cents {
   panic("a coconut has room for a stamp that it has, or if it's bare, for one that it needs")
 }
 
+// The commands on a line, which semicolons separate. With none, the line is a look.
+pub fn split(line: Str) -> List<Str> {
+  parts = line.split(';').filter(part => not part.trim().is_empty())
+  if parts.is_empty() { ["look"] } else { parts }
+}
+
 // The player may put these between the words that matter.
 const fillers: [Str] = ["on", "onto", "to", "from", "off", "and", "the"]
 
-// Stamps and coconuts are looked up on the board, so a command only names ones that exist.
+// Reads one command. Stamps and coconuts are looked up on the board, so it only names ones that
+// exist.
 pub fn parse(line: Str, board: Board) -> Command {
   plain = line.lower_ascii().replace(",", " ").replace("+", " ")
   typed = plain.words().list()

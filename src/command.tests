@@ -12,6 +12,13 @@ fn complaint(line: Str) -> Text {
   "none"
 }
 
+test "semicolons separate commands, and parts with only spaces are skipped" {
+  expect split("a 5;hint ; notes") == ["a 5", "hint ", " notes"]
+  expect split(each("hint", "hint;", ";hint", " ;\t;hint;; ")) == ["hint"]
+  expect split(each("", " ", ";", " ; ;")) == ["look"]
+  expect split("the;,;\u{a0}") == ["the", ",", "\u{a0}"]
+}
+
 test "each word that stands alone is its own command" {
   expect parsed(each("look", "", "  ", "LOOK")) == :look
   expect parsed(each("hint", "h")) == :hint

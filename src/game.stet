@@ -29,7 +29,7 @@ const commands = """
   quit          leave the post office
   """
 
-pub type Reply = say(Text) | goodbye
+pub type Reply = say(Text) | goodbye(last_words: Text?)
 
 pub type Game {
   level: Level,
@@ -107,9 +107,28 @@ spec fn has_no_room(board: Board, coconut: Size, stamps: [Size]) -> Bool {
   every other: Board { not shows_room(other, board, coconut, stamps) }
 }
 
+// Carries out a line's commands from left to right. If one is refused, the whole line is.
 pub fn Game.respond(edit self, line: Str) -> Reply fails Mistake {
-  response = @obey(line) else return :goodbye
-  :say(@write_reply([response]))
+  parts = command.split(line)
+
+  // A lone command that's refused has changed nothing, and most take less time than a copy.
+  saved: Game? = if parts.size > 1 { self } else { none }
+  @obey_all(parts) catch mistake {
+    if saved is some(game) { self = game }
+    fail mistake
+  }
+}
+
+fn Game.obey_all(edit self, parts: [Str]) -> Reply fails Mistake {
+  var responses = List<Response>()
+  for typed in parts {
+    response = @obey(typed)
+      else return :goodbye(if responses.is_empty() { none } else { @write_reply(responses) })
+
+    responses.push(response)
+  }
+
+  :say(@write_reply(responses))
 }
 
 fn Game.write_reply(self, responses: [Response]) -> Text {
@@ -118,16 +137,16 @@ fn Game.write_reply(self, responses: [Response]) -> Text {
 }
 
 // Carries out one command. Returns none if it's to quit.
-fn Game.obey(edit self, line: Str) -> Response? fails Mistake {
+fn Game.obey(edit self, typed: Str) -> Response? fails Mistake {
   spec before = old self
   spec is_posted = before.board.is_finished()
 
-  // A line that's refused changes nothing, and one that's mistyped is refused.
+  // A command that's refused changes nothing, and one that's mistyped is refused.
   claim if fails { identical(self, before) }
-  claim if succeeds { command.parse(line, before.board) returns _ }
+  claim if succeeds { command.parse(typed, before.board) returns _ }
 
   // Sticking moves just the stamps that are named, and is refused only if they can't fit.
-  claim if command.parse(line, before.board) returns :stick(coconut, stamps) {
+  claim if command.parse(typed, before.board) returns :stick(coconut, stamps) {
     if succeeds {
       not is_posted and has_moved(self, before, stamps, coconut)
     } else {
@@ -135,12 +154,12 @@ fn Game.obey(edit self, line: Str) -> Response? fails Mistake {
     }
   }
 
-  claim if command.parse(line, before.board) returns :peel(stamps) {
+  claim if command.parse(typed, before.board) returns :peel(stamps) {
     if is_posted { fails } else { succeeds and has_moved(self, before, stamps, none) }
   }
 
   // A hint is counted, settles its stamp, and moves nothing.
-  claim if command.parse(line, before.board) returns :hint {
+  claim if command.parse(typed, before.board) returns :hint {
     if is_posted {
       fails
     } else {
@@ -148,30 +167,30 @@ fn Game.obey(edit self, line: Str) -> Response? fails Mistake {
     }
   }
 
-  claim if command.parse(line, before.board) returns :reveal_way(coconut) {
+  claim if command.parse(typed, before.board) returns :reveal_way(coconut) {
     if is_posted { fails } else { succeeds and has_revealed_a_way(self, before, coconut) }
   }
 
   // The hint that's put into words is the one for this deal, as its stamps are now.
-  claim if succeeds and command.parse(line, before.board) returns :hint {
+  claim if succeeds and command.parse(typed, before.board) returns :hint {
     result is some(:say(text)) and is_the_hint(text, before)
   }
 
-  claim if command.parse(line, before.board) returns :new(level, number) {
+  claim if command.parse(typed, before.board) returns :new(level, number) {
     succeeds and identical(self, Game(level else before.level, number else @number))
   }
 
-  claim if command.parse(line, before.board) returns asked
+  claim if command.parse(typed, before.board) returns asked
       and asked is :notes | :look | :help | :quit {
     succeeds and identical(self, before)
   }
 
   // Only quitting ends the game.
-  claim if succeeds and command.parse(line, before.board) returns asked {
+  claim if succeeds and command.parse(typed, before.board) returns asked {
     (result is none) == (asked is :quit)
   }
 
-  match command.parse(line, @board) {
+  match command.parse(typed, @board) {
     :stick(coconut, stamps) => @stick(coconut, stamps)
     :peel(stamps) => @peel(stamps)
     :new(level, number) => {

@@ -142,6 +142,55 @@ test "reveal can settle a stamp, and passes over ways that are found or crossed 
   expect game.remark("notes").ends_with("B: 0 still to find; needs 1c, 35c\n  1+35")
 }
 
+test "commands on one line see what the ones before did, and share the last board" {
+  var game = sample_game()
+  reply = game.respond("a 8 12; notes; peel a; b 19")
+  expect game.board.paid(0) == 0 and game.board.paid(1) == 19
+  expect reply == :say(game.screen("""
+    Noted for A: 8+12.
+    A: 1 still to find
+      8+12
+    B: 1 still to find
+    0 of 2 coconuts accepted.
+    """))
+}
+
+test "the ending is never left out" {
+  var game = sample_game()
+  said = game.remark("a 12 15; b 8 19; look; new 1")
+  expect said.count("Thump!") == 2 and not said.contains("accepted")
+  expect said.ends_with("or quit.\nA fresh row of coconuts rolls in.")
+}
+
+test "a complaint is the whole reply, and its line changes nothing" {
+  var game = sample_game()
+  _ = game.remark("b 19")
+  before = copy game
+  obeyed = each("", "a 8 12;", "peel b;", "hint; reveal a; notes;", "new 3; new 4;")
+  rest = each("", "; hint", "; quit", "; peel")
+  expect game.respond("{obeyed} a 99 {rest}") fails Mistake { message: "There's no 99c stamp." }
+  expect game == before
+}
+
+test "a move that's refused takes back the rest of its line" {
+  var game = sample_game()
+  before = copy game
+  expect game.remark("a 8 12; hint; a 19").starts_with("No room on A")
+  expect game == before
+  expect game.remark("a 12 15; b 8 19; hint")
+    == "These coconuts are already in the post. Type new for more."
+  expect game == before
+}
+
+test "quit gives the reply so far, and ignores the rest" {
+  var game = sample_game()
+  rest = each("", ";", "; hint", "; dance")
+  expect game.respond("quit{rest}") == :goodbye(none)
+  reply = game.respond("b 19; quit{rest}")
+  expect reply == :goodbye(game.screen("0 of 2 coconuts accepted."))
+  expect game.board.paid(1) == 19 and game.hints_taken == 0
+}
+
 test "help explains notes and reveal" {
   var game = sample_game()
   help = game.remark("help")

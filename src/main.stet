@@ -18,8 +18,13 @@ fn play(take current: Game) {
   var input = io.stdin()
   while input.read_line() is some(line) {
     reply = current.respond(line.utf8_lossy()) catch mistake { game.Reply.say(mistake.message) }
-    :say(text) = reply else return
-    Console.print(text)
+    match reply {
+      :say(text) => Console.print(text)
+      :goodbye(last_words) => {
+        if last_words is some(text) { Console.print(text) }
+        return
+      }
+    }
   }
 }
 

@@ -23,6 +23,16 @@ test "the end of the input ends the game, and a last line needs no line ending" 
   })
 }
 
+test "quit prints the reply so far, and nothing if there's none" with scenarios {
+  with_game(() => {
+    opening = run_command("-l easy -d 3").stdout
+    expect run_command("-l easy -d 3", input: " ; quit; hint\nlook\n").stdout == opening
+    played = run_command("-l easy -d 3", input: "hint; quit; hint\nlook\n")
+    expect played.exit_code == 0
+    expect played.stdout == "{opening}Save the 26c for A, which needs it.\n"
+  })
+}
+
 test "a wrong option exits with 2" with scenarios {
   with_game(() => {
     for arguments in ["--level brutal", "--deal -1", "--deal x"] {
