@@ -16,9 +16,19 @@ pub type Command =
   | quit
 
 // A line that can't be obeyed, and what to tell the player.
-pub data Mistake { message: Text }
+pub data Mistake { message: Text, has_example_move: Bool = false }
 
 fn mistake(message: Str) -> Mistake { Mistake { message } }
+
+fn incomplete_move(board: Board) -> Mistake {
+  message = "Name one coconut and its stamps, as in: A {example_stamp(board)}"
+  Mistake { message, has_example_move: true }
+}
+
+// The same complaint, but any move that it suggests can be made on this board.
+pub fn Mistake.for_board(self, board: Board) -> Mistake {
+  if @has_example_move { incomplete_move(board) } else { self }
+}
 
 // The stamp for an example of a move: the first that can be stuck on coconut A just now.
 pub fn example_stamp(board: Board) -> Cents {
@@ -129,9 +139,7 @@ fn parse_stick(words: [Str], board: Board) -> Command {
     }
   }
 
-  if coconuts.size != 1 or stamps.is_empty() {
-    fail mistake("Name one coconut and its stamps, as in: A {example_stamp(board)}")
-  }
+  if coconuts.size != 1 or stamps.is_empty() { fail incomplete_move(board) }
 
   :stick(coconuts[0], stamps)
 }

@@ -114,8 +114,8 @@ pub fn Game.respond(edit self, line: Str) -> Reply fails Mistake {
   // A lone command that's refused has changed nothing, and most take less time than a copy.
   saved: Game? = if parts.size > 1 { self } else { none }
   @obey_all(parts) catch mistake {
-    if saved is some(game) { self = game }
-    fail mistake
+    self = saved else fail mistake
+    fail mistake.for_board(@board)
   }
 }
 

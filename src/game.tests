@@ -168,7 +168,7 @@ test "a complaint is the whole reply, and its line changes nothing" {
   before = copy game
   obeyed = each("", "a 8 12;", "peel b;", "hint; reveal a; notes;", "new 3; new 4;")
   rest = each("", "; hint", "; quit", "; peel")
-  expect game.respond("{obeyed} a 99 {rest}") fails Mistake { message: "There's no 99c stamp." }
+  expect game.remark("{obeyed} a 99 {rest}") == "There's no 99c stamp."
   expect game == before
 }
 
@@ -250,6 +250,13 @@ test "the example of a move is one that fits, even if the cheapest stamp doesn't
   expect game.remark("stick") == "Name one coconut and its stamps, as in: A 4"
   expect game.remark("A 2").starts_with("No room on A")
   expect game.remark("A 4").ends_with("0 of 2 coconuts accepted.")
+}
+
+test "the example of a move fits once the mistyped line is taken back" {
+  var game = sample_game()
+  _ = game.remark("a 12 15")
+  expect game.remark(each("stick", "peel a; stick", "new hard 7; stick"))
+    == "Name one coconut and its stamps, as in: A 12"
 }
 
 test "one hint is counted in the singular" {
@@ -346,7 +353,7 @@ fn try_example(take game: Game, text: Str, lead_in: Str) {
 }
 
 fn try_complaints(take game: Game) {
-  for mistyped in ["stick", "new what"] {
+  for mistyped in ["stick", "new what", "new easy 3; stick"] {
     complaint = game.remark(mistyped)
     try_example(game, complaint, "as in: ")
   }
