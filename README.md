@@ -45,6 +45,10 @@ Each dotted row is a patch, with its size beside it. Stamps can share a patch if
 | `reveal A` | be told one more way to pay for A. It counts as a hint |
 | `new`, `new hard`, `new hard 7` | start another deal. A level and a number always give the same one |
 | `look`, `help`, `quit` | see the board, read the rules, or leave |
+| `peel B; B 1 35; notes` | do several commands, from left to right, and get one reply |
+
+A line with semicolons draws the board at most once, as it stands at the end. If one of its commands
+is mistyped or refused, you get just that complaint, and the whole line changes nothing.
 
 ## The notebook
 A way is a set of stamps that fits a coconut and pays for it exactly. You do the arithmetic, and the

@@ -27,6 +27,7 @@ const commands = """
   look          show the coconuts again, as an empty line does
   new           start another deal; also new easy, or new hard 7 for deal 7
   quit          leave the post office
+  peel A; A 7   do several commands in order, or none if one is refused
   """
 
 pub type Reply = say(Text) | goodbye(last_words: Text?)

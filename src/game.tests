@@ -191,10 +191,11 @@ test "quit gives the reply so far, and ignores the rest" {
   expect game.board.paid(1) == 19 and game.hints_taken == 0
 }
 
-test "help explains notes and reveal" {
+test "help explains notes, reveal and the semicolon" {
   var game = sample_game()
   help = game.remark("help")
   expect help.contains("\nnotes ") and help.contains("\nreveal A ")
+  expect help.contains("\npeel A; A 7 ")
 }
 
 test "stamps that don't all fit are all refused" {
