@@ -1,0 +1,148 @@
+// Whole games with several commands on a line, as their owner wrote them out. Each board is cut
+// down to its heading and the row that says where the stamps are.
+import ./dealer { Level, Number }
+import ./game { Game }
+
+fn shorten_board(text: Str) -> Text {
+  (heading, some(rest)) = text.cut_text("\nRATES") else return text
+  (_, some(places)) = rest.cut_text("\nstuck on") else panic("a board has a drawer")
+  "{heading.trim_prefix("\n")}\nstuck on{places.replace("\n\n", "\n")}"
+}
+
+// Types each line that follows a "> ", and expects the lines below it as the reply.
+fn replay(level: Level, number: Number, transcript: Str) {
+  var played = Game(level, number)
+  for turn in "\n{transcript}".split_text("\n> ").list()[1..] {
+    (line, some(expected)) = turn.cut('\n') else panic("each line has a reply")
+    reply = played.respond(line) catch mistake { game.Reply.say(mistake.message) }
+    text = match reply {
+      :say(said) => said
+      :goodbye(last_words) => "{last_words else ""}\n(the game ends)"
+    }
+
+    expect shorten_board(text) == expected
+  }
+}
+
+test "another way is tried, and the notes read, on one line" {
+  replay(:easy, 3, """
+    > B 10 26
+    === easy deal 3 ===
+    stuck on   -   -    B    -    -    B    -
+    Noted for B: 10+26.
+    1 of 2 coconuts accepted.
+    > peel B; B 1 35; notes
+    === easy deal 3 ===
+    stuck on   B   -    -    -    -    -    B
+    Noted for B: 1+35.
+    1 of 2 coconuts accepted.
+    A: 1 still to find
+    B: 0 still to find
+      1+35
+      10+26
+    """)
+}
+
+test "a way is noted even if the same line peels it off" {
+  replay(:easy, 3, """
+    > B 10 26;peel B
+    === easy deal 3 ===
+    stuck on   -   -    -    -    -    -    -
+    Noted for B: 10+26.
+    0 of 2 coconuts accepted.
+    > A 8 ; A 14 ; B 26 ; A 26
+    === easy deal 3 ===
+    stuck on   -   A    -    A    -    A    -
+    At 581g, A tips the scale: its rate is up from 40c to 48c.
+    The 26c came off B.
+    Noted for A: 8+14+26.
+    1 of 2 coconuts accepted.
+    """)
+}
+
+test "a line with no move shows no board, and its hints are counted" {
+  replay(:easy, 3, """
+    > reveal B; reveal B; reveal B; hint; notes
+    1+35 pays for B, but may not be the answer.
+    10+26 pays for B, but may not be the answer.
+    There's nothing left to find for B.
+    Save the 26c for A, which needs it.
+    A: 1 still to find; needs 26c
+    B: 0 still to find; needs 1c, 35c
+      1+35
+      10+26 (no: A needs the 26c)
+    > A 8 14 26; B 1 35
+    === easy deal 3 ===
+    stuck on   B   A    -    A    -    A    B
+    At 596g, A tips the scale: its rate is up from 40c to 48c.
+    Noted for A: 8+14+26.
+    Thump! Every coconut is exact, and off they roll. You took 3 hints.
+    Type new for another deal, or quit.
+    """)
+}
+
+test "empty parts are skipped, and only the last count is kept" {
+  replay(:easy, 1, """
+    > hint;
+    Save the 26c for B, which needs it.
+    >  ; ;
+    === easy deal 1 ===
+    stuck on   -   -    -   -    -    -    -
+    0 of 2 coconuts accepted.
+    > ;A 2;; hint; look
+    === easy deal 1 ===
+    stuck on   A   -    -   -    -    -    -
+    At 530g, A tips the scale: its rate is up from 21c to 29c.
+    Save the 26c for B, which needs it.
+    0 of 2 coconuts accepted.
+    """)
+}
+
+test "a line goes on into a new deal, and stops at quit" {
+  replay(:easy, 3, """
+    > A 8; new normal 1; A 5 14 17; NOTES; quit; hint
+    === normal deal 1 ===
+    stuck on   A   -   -    -    A    -    A    -    -    -
+    At 581g, A tips the scale: its rate is up from 40c to 48c.
+    A fresh row of coconuts rolls in.
+    At 806g, A tips the scale: its rate is up from 30c to 36c.
+    Noted for A: 5+14+17.
+    1 of 3 coconuts accepted.
+    A: 3 still to find
+      5+14+17
+    B: 3 still to find
+    C: 1 still to find
+    (the game ends)
+    """)
+}
+
+test "nothing after a complaint is carried out" {
+  replay(:easy, 3, """
+    > B 1 99; hint
+    There's no 99c stamp.
+    > peel A; A 8
+    There's nothing there to peel.
+    > notes; look
+    === easy deal 3 ===
+    stuck on   -   -    -    -    -    -    -
+    A: 1 still to find
+    B: 2 still to find
+    0 of 2 coconuts accepted.
+    """)
+}
+
+test "the ending is kept when a new deal follows it" {
+  replay(:easy, 3, """
+    > A 8 14 26; B 1 35; new easy 1; notes
+    === easy deal 1 ===
+    stuck on   -   -    -   -    -    -    -
+    At 596g, A tips the scale: its rate is up from 40c to 48c.
+    Noted for A: 8+14+26.
+    Noted for B: 1+35.
+    Thump! Every coconut is exact, and off they roll. You took no hints.
+    Type new for another deal, or quit.
+    A fresh row of coconuts rolls in.
+    A: 2 still to find
+    B: 1 still to find
+    """)
+}
