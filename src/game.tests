@@ -437,3 +437,108 @@ test "a line that's obeyed does all that its words say, and nothing else" {
 
   expect misread.first_items(3) == []
 }
+
+// Random sticks seldom pay exactly, so `pay` sticks what a coconut has in the answer.
+type Part =
+  | pay(coconut: u8)
+  | stick(coconut: u8, stamp: u8)
+  | peel(coconut: u8)
+  | ask(coconut: u8)
+  | new(number: u8)
+  | hint
+  | notes
+  | look
+  | help
+  | blank
+  | mistyped
+  | quit
+
+fn Game.letter(self, coconut: u8) -> Text { view.letter(Int(coconut) % @board.coconuts.size) }
+
+fn Game.spell(self, part: Part) -> Text {
+  values = @board.pieces.map(piece => "{piece.stamp.value}")
+  match part {
+    :pay(coconut) => {
+      load = @deal.answer.stamps_on(Int(coconut) % @board.coconuts.size)
+      "{@letter(coconut)} {load.map(stamp => values[stamp]).join(" ")}"
+    }
+    :stick(coconut, stamp) => " {@letter(coconut)} {values[Int(stamp) % values.size]} "
+    :peel(coconut) => "peel {@letter(coconut)}"
+    :ask(coconut) => "reveal {@letter(coconut)}"
+    :new(number) => "new easy {number}"
+    :hint => "hint"
+    :notes => "notes"
+    :look => "look"
+    :help => "help"
+    :blank => " "
+    :mistyped => "dance"
+    :quit => "quit"
+  }
+}
+
+// Cuts up the replies to separate lines, and puts them together by the rules in NOTES.md.
+fn merged(replies: [Text]) -> Text {
+  var board = "", lines = List<Str>()
+  for said in replies {
+    var below = said[..]
+    if said.starts_with("\n===") {
+      below = said.split_text("\n\n").last() else panic("a split has a part")
+      board = said.trim_suffix(below)
+      lines.retain(line => not line.ends_with(" coconuts accepted."))
+    }
+
+    lines.extend(below.lines())
+  }
+
+  board + lines.join("\n")
+}
+
+// Types the parts on separate lines, and after each, compares that with the whole line so far. A
+// part that ends the line early is tried with more after it, and then dropped.
+fn compare_with_separate_lines(start: Game, parts: [Part]) {
+  var apart = copy start, line = "", replies = List<Text>()
+  for part in parts {
+    typed = apart.spell(part)
+    if part is :blank {
+      line.add("{typed};")
+      continue
+    }
+
+    var together = copy start
+    alone = apart.respond(typed) catch mistake {
+      expect together.remark("{line}{typed}; hint; quit") == mistake.message
+      expect together == start
+      continue
+    }
+
+    if alone is :say(said) {
+      replies.push(said)
+      line.add("{typed};")
+      expect together.respond(line) == :say(merged(replies))
+    } else {
+      last_words: Text? = if replies.is_empty() { none } else { merged(replies) }
+      expect together.respond("{line}{typed}; hint; dance") == :goodbye(last_words)
+    }
+
+    expect together == apart
+  }
+}
+
+test "a line does what its commands do on separate lines, or if one is refused, nothing" (
+  level: Level,
+  number: u8,
+  moves: List<Move>,
+  parts: List<Part>,
+) {
+  set_time_limit(120s)
+  var game = Game(level, number)
+  game.play(moves)
+  compare_with_separate_lines(game, parts)
+}
+
+test "any four commands, even ones that finish the deal, do on one line what they do apart" {
+  set_time_limit(120s)
+  choices: List<Part> = [:pay(0), :pay(1), :peel(0), :ask(1), :hint, :look, :new(3), :quit]
+  parts = List.filled_by(4, _ => choices[each(0..choices.size)])
+  compare_with_separate_lines(sample_game(), parts)
+}
