@@ -87,6 +87,18 @@ def flood_the_notebook():
     assert sum(line[:1] == b" " and b"(no: " not in line for line in notes) == 4, notes
 
 
+def crowd_the_lines():
+    moves = b"B 10 26; hint; peel B; look;" * 50_000
+    typed = b";" * 4_000_000 + b"\n" + moves + b"dance\n" + moves + b"A 8 14 26; B 1 35; quit\n"
+    command = [PROGRAM, "-l", "easy", "-d", "3"]
+    game = subprocess.run(command, input=typed, capture_output=True, check=True)
+    assert game.stdout.count(b"DRAWER") == 3 and game.stdout.count(b"coconuts accepted") == 1
+    assert game.stdout.count(b"I didn't follow that") == 1
+    assert game.stdout.count(b"A needs it") == 50_000
+    assert game.stdout.count(b"Noted for B: 10+26") == 1
+    assert b"You took 50,000 hints" in game.stdout, game.stdout[-200:]
+
+
 def give_unreadable_input():
     folder = os.open(".", os.O_RDONLY)
     game = subprocess.run([PROGRAM, "-d", "1"], stdin=folder, capture_output=True, text=True)
@@ -112,5 +124,6 @@ def lose_the_output():
 play_deals()
 send_huge_input()
 flood_the_notebook()
+crowd_the_lines()
 give_unreadable_input()
 lose_the_output()
