@@ -110,12 +110,18 @@ spec fn has_no_room(board: Board, coconut: Size, stamps: [Size]) -> Bool {
 
 // Carries out a line's commands from left to right. If one is refused, the whole line is.
 pub fn Game.respond(edit self, line: Str) -> Reply fails Mistake {
-  parts = command.split(line)
+  // A lone command needs no copy of the game to go back to, and most take less time than one.
+  if not line.has(';') {
+    return match take @obey(line) {
+      none => :goodbye(none)
+      some(:say(text)) => :say(text)
+      some(shown) => :say(@write_reply([shown]))
+    }
+  }
 
-  // A lone command that's refused has changed nothing, and most take less time than a copy.
-  saved: Game? = if parts.size > 1 { self } else { none }
-  @obey_all(parts) catch mistake {
-    self = saved else fail mistake
+  saved = copy self
+  @obey_all(command.split(line)) catch mistake {
+    self = saved
     fail mistake.for_board(@board)
   }
 }
