@@ -108,8 +108,97 @@ spec fn has_no_room(board: Board, coconut: Size, stamps: [Size]) -> Bool {
   every other: Board { not shows_room(other, board, coconut, stamps) }
 }
 
+// Whether `after` is what one command makes of `before`. A mistyped one is never obeyed.
+spec fn has_obeyed(after: Game, before: Game, typed: Str) -> Bool {
+  if typed.size > Size.max_items() { return false }
+  is_open = not before.board.is_finished()
+  command.parse(typed, before.board) returns asked and match asked {
+    :stick(coconut, stamps) => is_open and has_moved(after, before, stamps, coconut)
+    :peel(stamps) => is_open and has_moved(after, before, stamps, none)
+    :hint => is_open and has_counted_a_hint(after, before) and has_settled_the_hint(after, before)
+    :reveal_way(coconut) => is_open and has_revealed_a_way(after, before, coconut)
+    :new(level, number) => {
+      if Game(level else before.level, number else after.number) returns fresh {
+        identical(after, fresh)
+      }
+    }
+    :notes | :look | :help | :quit => identical(after, before)
+  }
+}
+
+// A command that isn't mistyped is refused only for lack of room, or because the deal is finished.
+spec fn is_refused(game: Game, typed: Str) -> Bool {
+  typed.size <= Size.max_items()
+    and if command.parse(typed, game.board) returns asked {
+      match asked {
+        :stick(coconut, stamps) =>
+          game.board.is_finished() or has_no_room(game.board, coconut, stamps)
+        :peel(_) | :hint | :reveal_way(_) => game.board.is_finished()
+        :new(_, _) | :notes | :look | :help | :quit => false
+      }
+    }
+}
+
+spec fn is_quit(game: Game, typed: Str) -> Bool {
+  typed.size <= Size.max_items() and command.parse(typed, game.board) returns :quit
+}
+
+// Whether these commands lead from `before` to `after`, each obeyed in turn, and none a quit.
+spec fn has_obeyed_all(after: Game, before: Game, parts: [Str]) -> Bool {
+  last = parts.last() else return identical(after, before)
+  any between: Game {
+    has_obeyed_all(between, before, parts[..parts.size - 1])
+      and has_obeyed(after, between, last)
+      and not is_quit(between, last)
+  }
+}
+
+// Every command is obeyed, or if the reply is a goodbye, those before the first quit.
+spec fn has_run(after: Game, before: Game, parts: [Str], is_goodbye: Bool) -> Bool {
+  if not is_goodbye { return has_obeyed_all(after, before, parts) }
+  any at in 0..parts.size {
+    has_obeyed_all(after, before, parts[..at]) and is_quit(after, parts[at])
+  }
+}
+
+// Whether one of these commands is refused, once those before it have been obeyed.
+spec fn meets_a_refusal(before: Game, parts: [Str]) -> Bool {
+  any at in 0..parts.size {
+    any reached: Game {
+      has_obeyed_all(reached, before, parts[..at]) and is_refused(reached, parts[at])
+    }
+  }
+}
+
 // Carries out a line's commands from left to right. If one is refused, the whole line is.
 pub fn Game.respond(edit self, line: Str) -> Reply fails Mistake {
+  spec before = old self
+
+  // A line that's refused changes nothing, however many of its commands came first.
+  claim if fails { identical(self, before) }
+
+  // Alone or with others, a command follows the same rules, and only quitting ends the game.
+  claim if not line.has(';') {
+    if succeeds {
+      has_obeyed(self, before, line) and (result is :goodbye(_)) == is_quit(before, line)
+    } else {
+      is_refused(before, line)
+    }
+  }
+
+  claim if line.has(';') {
+    if succeeds {
+      has_run(self, before, command.split(line), result is :goodbye(_))
+    } else {
+      meets_a_refusal(before, command.split(line))
+    }
+  }
+
+  // The hint that's put into words is the one for this deal, as its stamps are now.
+  claim if succeeds and not line.has(';') and command.parse(line, before.board) returns :hint {
+    result is :say(text) and is_the_hint(text, before)
+  }
+
   // A lone command needs no copy of the game to go back to, and most take less time than one.
   if not line.has(';') {
     return match take @obey(line) {
@@ -127,8 +216,13 @@ pub fn Game.respond(edit self, line: Str) -> Reply fails Mistake {
 }
 
 fn Game.obey_all(edit self, parts: [Str]) -> Reply fails Mistake {
+  claim if succeeds { has_run(self, old self, parts, result is :goodbye(_)) }
+  claim if fails { meets_a_refusal(old self, parts) }
+
   var responses = List<Response>()
-  for typed in parts {
+  for at, typed in parts {
+    invariant has_obeyed_all(self, old self, parts[..at])
+
     response = @obey(typed)
       else return :goodbye(if responses.is_empty() { none } else { @write_reply(responses) })
 
@@ -145,56 +239,11 @@ fn Game.write_reply(self, responses: [Response]) -> Text {
 
 // Carries out one command. Returns none if it's to quit.
 fn Game.obey(edit self, typed: Str) -> Response? fails Mistake {
-  spec before = old self
-  spec is_posted = before.board.is_finished()
-
-  // A command that's refused changes nothing, and one that's mistyped is refused.
-  claim if fails { identical(self, before) }
-  claim if succeeds { command.parse(typed, before.board) returns _ }
-
-  // Sticking moves just the stamps that are named, and is refused only if they can't fit.
-  claim if command.parse(typed, before.board) returns :stick(coconut, stamps) {
-    if succeeds {
-      not is_posted and has_moved(self, before, stamps, coconut)
-    } else {
-      is_posted or has_no_room(before.board, coconut, stamps)
-    }
-  }
-
-  claim if command.parse(typed, before.board) returns :peel(stamps) {
-    if is_posted { fails } else { succeeds and has_moved(self, before, stamps, none) }
-  }
-
-  // A hint is counted, settles its stamp, and moves nothing.
-  claim if command.parse(typed, before.board) returns :hint {
-    if is_posted {
-      fails
-    } else {
-      succeeds and has_counted_a_hint(self, before) and has_settled_the_hint(self, before)
-    }
-  }
-
-  claim if command.parse(typed, before.board) returns :reveal_way(coconut) {
-    if is_posted { fails } else { succeeds and has_revealed_a_way(self, before, coconut) }
-  }
-
-  // The hint that's put into words is the one for this deal, as its stamps are now.
-  claim if succeeds and command.parse(typed, before.board) returns :hint {
-    result is some(:say(text)) and is_the_hint(text, before)
-  }
-
-  claim if command.parse(typed, before.board) returns :new(level, number) {
-    succeeds and identical(self, Game(level else before.level, number else @number))
-  }
-
-  claim if command.parse(typed, before.board) returns asked
-      and asked is :notes | :look | :help | :quit {
-    succeeds and identical(self, before)
-  }
-
-  // Only quitting ends the game.
-  claim if succeeds and command.parse(typed, before.board) returns asked {
-    (result is none) == (asked is :quit)
+  claim if fails { identical(self, old self) and is_refused(old self, typed) }
+  claim if succeeds { has_obeyed(self, old self, typed) }
+  claim if succeeds { (result is none) == is_quit(old self, typed) }
+  claim if succeeds and command.parse(typed, (old self).board) returns :hint {
+    result is some(:say(text)) and is_the_hint(text, old self)
   }
 
   match command.parse(typed, @board) {
