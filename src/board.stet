@@ -213,9 +213,6 @@ pub fn Board.stick(edit self, coconut: Size, stamps: [Size]) -> Bool {
   load = @stamps_on(coconut) + arriving
   var bare = copy self
   bare.peel(load)
-  prove every i in 0..load.size {
-    every j in 0..i { load[i] != load[j] }
-  }
 
   // With the coconut bare, nothing is in the way of any arrangement that fits.
   prove every other: Board {

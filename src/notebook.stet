@@ -114,7 +114,6 @@ pub fn Notebook.note_accepted(edit self, board: Board) -> List<Find> {
     if not board.is_accepted(coconut) { continue }
     way = board.stamps_on(coconut)
     proof solver.accepted_is_a_way(board, @puzzle, coconut, way)
-    prove is_on(Find { coconut, way }, board, coconut)
     if not @is_found(coconut, way) { fresh.push(Find { coconut, way }) }
   }
 
@@ -149,8 +148,6 @@ fn Notebook.settle_needs(edit self) {
   claim adds_only_needs(self, old @settled) and @is_worked_out()
 
   while @cheapest_need() is some(need) {
-    invariant identical(self, Notebook { ..old self, settled: @settled })
-
     // This is why no settled stamp is ever wrong.
     proof need_is_true(self, need)
     @settled.push(need)

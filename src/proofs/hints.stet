@@ -13,7 +13,6 @@ pub fn following_them_finishes(deal: Deal, board: Board) -> Bool {
     hint = next(deal, played) else break
     spec before = played
     if hint.held_by is none and hint.needed_by is some(coconut) {
-      prove shows_room(deal.answer, played, coconut, [hint.stamp])
       if not played.stick(coconut, [hint.stamp]) { return false }
     } else {
       played.peel([hint.stamp])

@@ -136,6 +136,7 @@ proof fn need_is_true(book: Notebook, need: Settled) {
   require is_next_need(book, book.settled, need)
   claim is_true(need, book.puzzle)
 
+  // The answer's way is never crossed off, so it has any stamp that all the ways left have.
   if need.needed_by is some(coconut) {
     prove every answer: Board {
       if is_answer(answer, book.puzzle) { answer.pieces[need.stamp].holder() == coconut }
