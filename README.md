@@ -64,10 +64,10 @@ coconut and it's in every one. Ways that disagree with a settled stamp are cross
 longer count as still to find. [NOTES.md](NOTES.md) has the exact rules.
 
 ## What's proved
-The proofs run from a command, once a line has been read as one, to the state of the game. They
-don't cover reading the line or writing the reply, and don't rule out a panic or an endless search.
-Reading a line includes finding the stamps that `peel A` or `peel all` means, and refusing a move
-that makes no sense, such as peeling a stamp that's in the drawer.
+The proofs run from a line's commands, once they've been read, to the state of the game. They don't
+cover reading the line or writing the reply, and don't rule out a panic or an endless search. Reading
+a line includes cutting it at its semicolons, finding the stamps that `peel A` or `peel all` means,
+and refusing a move that makes no sense, such as peeling a stamp that's in the drawer.
 
 - A coconut is accepted exactly when its stamps add up to the table's rate for its weight with those
   stamps on, and a deal is finished exactly when every coconut is accepted.
@@ -77,8 +77,11 @@ that makes no sense, such as peeling a stamp that's in the drawer.
 - Sticking and peeling change the coconut of just the stamps that they name. `hint` and `reveal`
   change only the notebook and the count of hints. `notes`, `look` and `help` change nothing, and
   `new` starts afresh, with an empty notebook.
-- A line that's refused changes nothing. Once it has been read as a command, it's refused only for
-  lack of room, or because it's a stick, a peel, a hint or a reveal after the deal is finished.
+- A line's commands are obeyed from left to right, up to the first `quit`. Each starts from what the
+  one before it left, and follows the same rules as on a line of its own.
+- A line that's refused changes nothing, even if other commands came before the complaint. It's
+  refused only if one of its commands is, in its turn. A command that has been read is refused only
+  for lack of room, or because it's a stick, a peel, a hint or a reveal after the deal is finished.
 - The drawer is cheapest first, and no two of its stamps have the same value, so each has a name of
   its own.
 - No deal has a second answer: any way to finish it has the same stamps on the same coconuts.
@@ -110,6 +113,9 @@ the deal, and it's proved that no deal skips that check.
   a rate that the stamps' weight raises. Tests try a few hundred deals.
 - The text of `notes`, of a reveal and of the `Noted` lines says what the notebook holds, and gives
   away no more. Tests compare it with a slow notebook's, on random games.
+- A line with semicolons leaves the very same game as separate lines would, down to which patch each
+  stamp is on, and its reply is theirs put together under one board. Tests compare the two, on
+  random games.
 - A level and a number keep their deal from one release to the next. Tests hold over 400 deals, and
   the example above, to what they are today.
 - A move does what its words say and nothing else, and the examples in the opening and in

@@ -109,6 +109,7 @@ spec fn has_no_room(board: Board, coconut: Size, stamps: [Size]) -> Bool {
 }
 
 // Whether `after` is what one command makes of `before`. A mistyped one is never obeyed.
+// The size test only tells the prover that `parse` can be called: no real string is too long.
 spec fn has_obeyed(after: Game, before: Game, typed: Str) -> Bool {
   if typed.size > Size.max_items() { return false }
   is_open = not before.board.is_finished()
