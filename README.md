@@ -48,7 +48,8 @@ Each dotted row is a patch, with its size beside it. Stamps can share a patch if
 | `peel B; B 1 35; notes` | do several commands, from left to right, and get one reply |
 
 A line with semicolons draws the board at most once, as it stands at the end. If one of its commands
-is mistyped or refused, you get just that complaint, and the whole line changes nothing.
+is mistyped or refused, you get just that complaint, and the whole line changes nothing. The
+complaint may describe what the earlier commands would have done, so `look` to see where you are.
 
 ## The notebook
 A way is a set of stamps that fits a coconut and pays for it exactly. You do the arithmetic, and the
@@ -64,45 +65,57 @@ coconut and it's in every one. Ways that disagree with a settled stamp are cross
 longer count as still to find. [NOTES.md](NOTES.md) has the exact rules.
 
 ## What's proved
-The proofs run from a line's commands, once they've been read, to the state of the game. They don't
-cover reading the line or writing the reply, and don't rule out a panic or an endless search. Reading
-a line includes cutting it at its semicolons, finding the stamps that `peel A` or `peel all` means,
-and refusing a move that makes no sense, such as peeling a stamp that's in the drawer.
+The proofs cover what a command does to the game, once it has been read. They don't rule out a panic
+or an endless search. Writing the reply is only tested, and so is reading the line: cutting it at
+its semicolons, finding the stamps and coconuts that it names, and refusing a move that makes no
+sense, such as peeling a stamp that's in the drawer.
 
+### Postage
 - A coconut is accepted exactly when its stamps add up to the table's rate for its weight with those
-  stamps on, and a deal is finished exactly when every coconut is accepted.
+  stamps on. A deal is finished exactly when every coconut is accepted.
 - No stamp pays twice or goes missing: the coconuts and the drawer always add up to what was dealt.
-- No patch holds more than it has room for. Stamps are refused for lack of room only if there's no
-  way at all to arrange them, and the ones that the coconut has, on its patches.
-- Sticking and peeling change the coconut of just the stamps that they name. `hint` and `reveal`
-  change only the notebook and the count of hints. `notes`, `look` and `help` change nothing, and
-  `new` starts afresh, with an empty notebook.
+- No patch holds more than it has room for. Stamps are refused for lack of room only if they can't
+  fit, however the coconut's stamps are rearranged.
+
+### Commands
+- Sticking puts the stamps that you name on the coconut, and peeling puts them in the drawer. No
+  other stamp goes on or comes off a coconut.
+- `hint` and `reveal` change only the notebook and the count of hints. `notes`, `look` and `help`
+  change nothing. `new` starts afresh, with an empty notebook.
 - A line's commands are obeyed from left to right, up to the first `quit`. Each starts from what the
   one before it left, and follows the same rules as on a line of its own.
-- A line that's refused changes nothing, even if other commands came before the complaint. It's
-  refused only if one of its commands is, in its turn. A command that has been read is refused only
-  for lack of room, or because it's a stick, a peel, a hint or a reveal after the deal is finished.
-- The drawer is cheapest first, and no two of its stamps have the same value, so each has a name of
-  its own.
-- No deal has a second answer: any way to finish it has the same stamps on the same coconuts.
-- No deal needs guessing. Cross off the ways that use a stamp which another coconut can't do
-  without, in any order, and you can go on until each coconut has one way left.
-- There's a hint until the deal is finished, and it never misleads: its stamp is out of place, and
-  any answer has that stamp where the hint says. It's about a stamp on the wrong coconut if there is
-  one, and about one in the drawer only if no spare is stuck on.
+- A line is refused only if one of its commands is. Then the whole line changes nothing.
+- Once a command has been read, it's refused only for lack of room, or because it's a stick, a peel,
+  a hint or a reveal after the deal is finished.
+
+### Deals
+- The drawer is cheapest first, and no two of its stamps have the same value.
+- No deal has a second answer: however you finish it, the same stamps are on the same coconuts.
+- No deal needs guessing. Keep crossing off the ways that use a stamp which another coconut can't do
+  without. In whatever order you do it, each coconut ends up with one way.
+- When the dealer draws a deal's number, it's from 1 to 99,999.
+
+### Hints
+- There's a hint until the deal is finished. Its stamp is out of place, and belongs where the hint
+  says.
+- A hint names a stamp that's on one coconut and needed by another, if there is one. Next come
+  spares that are stuck on, and last, stamps in the drawer.
 - From any position, there's room to do what each hint asks, and doing so finishes the deal within
   two hints for each stamp.
-- The notebook's counts are exact: it has each of a coconut's ways once, in order, and nothing else,
-  and counts those that are neither crossed off nor found.
-- It never crosses off a way of the answer, and every settled stamp is where the answer has it. When
-  nothing is still to find for any coconut, only the answer is left.
-- A way is found just when a move leaves it on an accepted coconut, or a reveal picks it as the
-  first that's still to find. A reveal counts as a hint exactly when it finds one. The ways that the
-  notebook lists for a coconut are the found ones, in order.
-- A stamp is settled just when a hint names it, or it's the cheapest unsettled one that's in all of
-  a coconut's remaining ways, all of them found. It stays settled. The reason for crossing off a way
-  is the earliest settled stamp that rules it out.
-- When the dealer draws a deal's number, it's from 1 to 99,999.
+
+### Notes
+- The count of ways still to find is exact. It counts, once each, all of a coconut's ways that are
+  neither found nor crossed off.
+- A way is found when a move leaves it on an accepted coconut, or when `reveal` picks it, and at no
+  other time. The notebook lists just the found ways, in order.
+- `reveal` picks the first way that's still to find, and counts as a hint. If there's none, it
+  doesn't count.
+- A stamp is settled when a hint names it, or when you've found all the ways that are left for a
+  coconut and it's in every one. If several stamps could be settled, the cheapest goes first.
+  Nothing else settles a stamp, and it stays settled for the rest of the deal.
+- If several settled stamps rule out a way, the reason for crossing it off is the one settled first.
+- The notebook never crosses off a way of the answer, and every settled stamp is where the answer
+  has it. When nothing is still to find for any coconut, only the answer is left.
 
 ## What's checked as it runs
 Every deal can be finished. The dealer plays its answer by the player's own moves before it offers
