@@ -36,3 +36,41 @@ All of these start from `tmp/main --level easy --deal 3`.
 - Empty parts, CRLF, NUL, bytes that aren't UTF-8, odd spaces and numbers, `quit` and `new` in the
   middle of a line, commands after the finish, wrong options, and the game piped into itself.
 - Single lines of up to 10 MB or a million commands. Each took under 0.4 s and about 256 MB at most.
+
+## 2027-01-06, at 2400c0e
+A second look at the same code, where the first review didn't go. No bug found. The two questions
+above are still open, and here are two smaller ones.
+
+### For the owner to decide
+Both start from `tmp/main --level easy --deal 3`.
+
+1. **`h` takes a hint, and nothing says so.** A player who types `h` for help, as `-h` is on the
+   command line, gets `Save the 26c for A, which needs it.` That gives away part of the answer,
+   settles the stamp, and makes the ending say `You took 1 hint.` A test expects this, so it's
+   deliberate, but `help`, README.md and NOTES.md don't mention `h`. Nor do they mention `p`, `s`,
+   `put`, `?`, `q` or `exit`, and the last two leave at once. Should `help` list the short forms, or
+   should `h` mean help?
+2. **A peel doesn't check which stamp is paired with which coconut.** Type `A 8` and `B 10 26`.
+   `peel 8 off B` is refused with `The 8c is on A.`, and `peel 26 off A` with `The 26c is on B.` But
+   `peel 8 off B and 26 off A` is obeyed without a remark: the 8c comes off A, and the 26c off B,
+   which is no longer accepted. NOTES.md allows this, and only the named stamps move, though
+   README.md says that a move does what its words say. Should such a line be refused?
+
+### What was tried
+- Earlier releases, built from the history. In 1,000 random games of 400 lines with no semicolon,
+  every reply matched 4d38121's byte for byte. Without `notes`, `reveal` and the `Noted` lines, they
+  also matched ce46131's, from before the notebook. `help` was left out.
+- 30,000 random deal numbers of up to 63 bits, which gave the same boards as the first release,
+  084dfd6. No two numbers gave the same board, nor did any of those around the powers of two.
+- Every way of 1,500 deals from 100,000 up, 13,855 in all, found by a separate solver and typed in.
+  Each was noted, in the right order, and only the answer was left. They included weights on a
+  band's limit and 1g over, ways of one stamp and of five or more, and one way inside another.
+- On the same deals, 778 finishes by one move that pays for two coconuts, and following the hints
+  from a scrambled board. All 72,766 pictures had each stamp to scale, on the drawer's coconut.
+- A real terminal: erasing, arrow keys, pasting, Ctrl-C, Ctrl-D in the middle of a line, Ctrl-S,
+  stopping and resuming, resizing, hanging up, and non-blocking mode with a slow reader.
+- Closed standard streams, input that comes a byte at a time, lines that end around a buffer's edge,
+  20 spellings of the options, and about 80 ways that a person might phrase a command.
+- Random deal numbers, from 2,000 starts and 50,000 `new`s. They were in range, and the `new`s
+  were evenly spread.
+- A session of a million lines, which used no more memory than a short one.
