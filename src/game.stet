@@ -178,6 +178,12 @@ pub fn Game.respond(edit self, line: Str) -> Reply fails Mistake {
   // A line that's refused changes nothing, however many of its commands came first.
   claim if fails { identical(self, before) }
 
+  // Its reply begins by saying so, unless the game that's left refuses the line's first command.
+  claim if line.has(';') and fails Mistake(complaint) {
+    complaint.message.starts_with("Nothing on that line was done.")
+      or (command.split(line).first() is some(first) and is_refused(self, first))
+  }
+
   // Alone or with others, a command follows the same rules, and only quitting ends the game.
   claim if not line.has(';') {
     if succeeds {

@@ -493,10 +493,24 @@ fn merged(replies: [Text]) -> Text {
   board + lines.join("\n")
 }
 
+// The reply to a line whose command is refused, by the rules in NOTES.md. It's given the replies to
+// the commands before that one, and the complaint that it gets on a line of its own.
+fn refusal(replies: [Text], complaint: Str, has_moved: Bool) -> Text {
+  if replies.is_empty() { return complaint }
+
+  number = replies.size + 1
+  if has_moved and complaint.contains("already in the post") {
+    return "Nothing on that line was done. The deal would be finished before command {number}.\n"
+      + "To finish it, type the line again and stop before that command."
+  }
+
+  "Nothing on that line was done. At command {number}, you would have been told:\n{complaint}"
+}
+
 // Types the parts on separate lines, and after each, compares that with the whole line so far. A
 // part that ends the line early is tried with more after it, and then dropped.
 fn compare_with_separate_lines(start: Game, parts: [Part]) {
-  var apart = copy start, line = "", replies = List<Text>()
+  var apart = copy start, line = "", replies = List<Text>(), has_moved = false
   for part in parts {
     typed = apart.spell(part)
     if part is :blank {
@@ -506,13 +520,15 @@ fn compare_with_separate_lines(start: Game, parts: [Part]) {
 
     var together = copy start
     alone = apart.respond(typed) catch mistake {
-      expect together.remark("{line}{typed}; hint; quit") == mistake.message
+      expect together.respond("{line}{typed}; hint; quit") fails Mistake(complaint)
+        and complaint.message == refusal(replies, mistake.message, has_moved)
       expect together == start
       continue
     }
 
     if alone is :say(said) {
       replies.push(said)
+      if part is :pay(_) | :stick(_, _) | :peel(_) { has_moved = true }
       line.add("{typed};")
       expect together.respond(line) == :say(merged(replies))
     } else {
@@ -541,4 +557,13 @@ test "any four commands, even ones that finish the deal, do on one line what the
   choices: List<Part> = [:pay(0), :pay(1), :peel(0), :ask(1), :hint, :look, :new(3), :quit]
   parts = List.filled_by(4, _ => choices[each(0..choices.size)])
   compare_with_separate_lines(sample_game(), parts)
+}
+
+test "after the finish, any three commands and a reveal do on one line what they do apart" {
+  set_time_limit(120s)
+  var game = Game(:easy, 3)
+  _ = game.remark("A 8 14 26; B 1 35")
+  choices: List<Part> = [:pay(0), :pay(1), :peel(0), :hint, :look, :blank, :mistyped, :new(3)]
+  parts = List.filled_by(3, _ => choices[each(0..choices.size)])
+  compare_with_separate_lines(game, parts + [:ask(1)])
 }
