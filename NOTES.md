@@ -1,11 +1,7 @@
 # Notes
 
 ## Open questions about the spec
-- **Should the commands before a complaint stand?** The ticket says only that nothing after one is
-  carried out. Here they don't stand, because of rule 6: `A 8; B 99` leaves the 8c in the drawer,
-  and the reply is the complaint alone. So a complaint can describe a position that was taken back.
-  The oddest case is a line that finishes the deal and then asks for a hint or a move: it's told
-  that the coconuts are already in the post, and the deal stays unfinished.
+None.
 
 ## Rules that must always hold
 1. A coconut is accepted when its stamps add up exactly to the rate for its weight with those stamps
@@ -26,6 +22,8 @@
 10. Commands that are obeyed on one line leave the stamps, the notebook and the count of hints just
     as they would on separate lines.
 11. A line with no semicolon gets just its one command's reply, with nothing added or left out.
+12. A refused line shows no hint, reveal or notes. Its reply is either true of the game that I'm left
+    with, or begins by saying that nothing was done.
 
 ## Other rules
 - A stamp never lies across two patches. The player names only the coconut, and the game shifts that
@@ -64,8 +62,14 @@
 - A count of accepted coconuts is left out if a later command on the line shows the board. The
   ending is never left out, so a `look` after the last move repeats it.
 - `quit` prints the reply so far and leaves. The rest of the line isn't read, even if it's mistyped.
-- The first complaint is the whole reply, in its usual words. Nothing after it is carried out, not
-  even `quit`, and a hint or a reveal before it is neither shown nor counted.
+- The first refusal takes back the whole line. Nothing after it is carried out, not even `quit`, and
+  a hint or a reveal before it is neither shown nor counted.
+- Commands are numbered from 1, not counting skipped parts. If command 1 is refused, the reply is its
+  complaint alone. A later one's complaint follows the line `Nothing on that line was done. At
+  command 2, you would have been told:`, with its number.
+- If that complaint would be "already in the post", and a move on the same line finished the deal,
+  the reply is `Nothing on that line was done. The deal would be finished before command 2.` and then
+  `To finish it, type the line again and stop before that command.`
 
 ### The notebook
 - A way for a coconut is a set of the deal's stamps that fits it and pays for it exactly, wherever

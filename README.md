@@ -48,8 +48,9 @@ Each dotted row is a patch, with its size beside it. Stamps can share a patch if
 | `peel B; B 1 35; notes` | do several commands, from left to right, and get one reply |
 
 A line with semicolons draws the board at most once, as it stands at the end. If one of its commands
-is mistyped or refused, you get just that complaint, and the whole line changes nothing. The
-complaint may describe what the earlier commands would have done, so `look` to see where you are.
+is mistyped or refused, the whole line changes nothing. If that's the first command, you get just its
+complaint. If it's a later one, the reply begins `Nothing on that line was done.`, and says which
+command it was and why.
 
 ## The notebook
 A way is a set of stamps that fits a coconut and pays for it exactly. You do the arithmetic, and the
@@ -85,6 +86,8 @@ sense, such as peeling a stamp that's in the drawer.
 - A line's commands are obeyed from left to right, up to the first `quit`. Each starts from what the
   one before it left, and follows the same rules as on a line of its own.
 - A line is refused only if one of its commands is. Then the whole line changes nothing.
+- A refused line's reply begins by saying that nothing was done, unless the game that you're left
+  with refuses its first command. The rest of the reply's words are only tested.
 - Once a command has been read, it's refused only for lack of room, or because it's a stick, a peel,
   a hint or a reveal after the deal is finished.
 

@@ -16,18 +16,19 @@ pub type Command =
   | quit
 
 // A line that can't be obeyed, and what to tell the player.
-pub data Mistake { message: Text, has_example_move: Bool = false }
+pub data Mistake { message: Text, kind: MistakeKind = :other }
+pub type MistakeKind = incomplete_move | already_posted | other
 
 fn mistake(message: Str) -> Mistake { Mistake { message } }
 
 fn incomplete_move(board: Board) -> Mistake {
   message = "Name one coconut and its stamps, as in: A {example_stamp(board)}"
-  Mistake { message, has_example_move: true }
+  Mistake { message, kind: :incomplete_move }
 }
 
 // The same complaint, but any move that it suggests can be made on this board.
 pub fn Mistake.for_board(self, board: Board) -> Mistake {
-  if @has_example_move { incomplete_move(board) } else { self }
+  if @kind is :incomplete_move { incomplete_move(board) } else { self }
 }
 
 // The stamp for an example of a move: the first that can be stuck on coconut A just now.

@@ -171,6 +171,12 @@ spec fn meets_a_refusal(before: Game, parts: [Str]) -> Bool {
   }
 }
 
+// Whether a complaint says that nothing was done, or else this game refuses the first command.
+spec fn is_honest(complaint: Mistake, game: Game, parts: [Str]) -> Bool {
+  complaint.message.starts_with("Nothing on that line was done.")
+    or (parts.first() is some(first) and is_refused(game, first))
+}
+
 // Carries out a line's commands from left to right. If one is refused, the whole line is.
 pub fn Game.respond(edit self, line: Str) -> Reply fails Mistake {
   spec before = old self
@@ -180,8 +186,7 @@ pub fn Game.respond(edit self, line: Str) -> Reply fails Mistake {
 
   // Its reply begins by saying so, unless the game that's left refuses the line's first command.
   claim if line.has(';') and fails Mistake(complaint) {
-    complaint.message.starts_with("Nothing on that line was done.")
-      or (command.split(line).first() is some(first) and is_refused(self, first))
+    is_honest(complaint, self, command.split(line))
   }
 
   // Alone or with others, a command follows the same rules, and only quitting ends the game.
@@ -215,28 +220,49 @@ pub fn Game.respond(edit self, line: Str) -> Reply fails Mistake {
     }
   }
 
-  saved = copy self
-  @obey_all(command.split(line)) catch mistake {
-    self = saved
-    fail mistake.for_board(@board)
-  }
+  @obey_all(command.split(line))
 }
 
 fn Game.obey_all(edit self, parts: [Str]) -> Reply fails Mistake {
   claim if succeeds { has_run(self, old self, parts, result is :goodbye(_)) }
-  claim if fails { meets_a_refusal(old self, parts) }
+  claim if fails {
+    identical(self, old self) and meets_a_refusal(old self, parts)
+  }
 
-  var responses = List<Response>()
+  claim if fails Mistake(complaint) { is_honest(complaint, self, parts) }
+
+  saved = copy self
+  var responses = List<Response>(), has_been_open = false
   for at, typed in parts {
     invariant has_obeyed_all(self, old self, parts[..at])
 
-    response = @obey(typed)
-      else return :goodbye(if responses.is_empty() { none } else { @write_reply(responses) })
+    has_been_open = has_been_open or not @board.is_finished()
+    obeyed = @obey(typed) catch mistake {
+      self = saved
+      if at == 0 { fail mistake }
+      fail Mistake { message: taken_back(mistake.for_board(@board), at + 1, has_been_open) }
+    }
+
+    response =
+      obeyed else return :goodbye(if responses.is_empty() { none } else { @write_reply(responses) })
 
     responses.push(response)
   }
 
   :say(@write_reply(responses))
+}
+
+// The reply when a line's later command is refused, whose complaint is about a game that's been
+// taken back. If a deal has been open during the line and is now posted, the line finished it.
+fn taken_back(mistake: Mistake, number: Int, has_been_open: Bool) -> Text {
+  why = if mistake.kind is :already_posted and has_been_open {
+    "The deal would be finished before command {number}.\n"
+      + "To finish it, type the line again and stop before that command."
+  } else {
+    "At command {number}, you would have been told:\n{mistake.message}"
+  }
+
+  "Nothing on that line was done. {why}"
 }
 
 fn Game.write_reply(self, responses: [Response]) -> Text {
@@ -271,7 +297,8 @@ fn Game.obey(edit self, typed: Str) -> Response? fails Mistake {
 
 fn Game.refuse_if_posted(self) {
   if @board.is_finished() {
-    fail Mistake { message: "These coconuts are already in the post. Type new for more." }
+    message = "These coconuts are already in the post. Type new for more."
+    fail Mistake { message, kind: :already_posted }
   }
 }
 

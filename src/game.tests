@@ -162,24 +162,40 @@ test "the ending is never left out" {
   expect said.ends_with("or quit.\nA fresh row of coconuts rolls in.")
 }
 
-test "a complaint is the whole reply, and its line changes nothing" {
+fn told_at(number: Int) -> Text {
+  "Nothing on that line was done. At command {number}, you would have been told:\n"
+}
+
+test "a mistyped line gets just its first complaint, and changes nothing" {
   var game = sample_game()
   _ = game.remark("b 19")
   before = copy game
   obeyed = each("", "a 8 12;", "peel b;", "hint; reveal a; notes;", "new 3; new 4;")
   rest = each("", "; hint", "; quit", "; peel")
-  expect game.remark("{obeyed} a 99 {rest}") == "There's no 99c stamp."
+  lead_in = if obeyed == "" { "" } else { told_at(obeyed.count(";") + 1) }
+  expect game.remark("{obeyed} a 99 {rest}") == "{lead_in}There's no 99c stamp."
   expect game == before
 }
 
 test "a move that's refused takes back the rest of its line" {
   var game = sample_game()
   before = copy game
-  expect game.remark("a 8 12; hint; a 19").starts_with("No room on A")
+  expect game.remark("a 8 12; hint; a 19").starts_with("{told_at(3)}No room on A")
   expect game == before
   expect game.remark("a 12 15; b 8 19; hint")
-    == "These coconuts are already in the post. Type new for more."
+    == "Nothing on that line was done. The deal would be finished before command 3.\n"
+      + "To finish it, type the line again and stop before that command."
   expect game == before
+}
+
+test "a command that's mistyped after the line has finished the deal gets its own complaint" {
+  var game = sample_game()
+  expect game.remark("a 12 15; b 8 19; peel 5") == "{told_at(3)}The 5c is already in the drawer."
+}
+
+test "a part with only small words is numbered, since it's a look" {
+  var game = sample_game()
+  expect game.remark("the; ; ,; a 99") == "{told_at(3)}There's no 99c stamp."
 }
 
 test "quit gives the reply so far, and ignores the rest" {
@@ -256,8 +272,9 @@ test "the example of a move is one that fits, even if the cheapest stamp doesn't
 test "the example of a move fits once the mistyped line is taken back" {
   var game = sample_game()
   _ = game.remark("a 12 15")
-  expect game.remark(each("stick", "peel a; stick", "new hard 7; stick"))
-    == "Name one coconut and its stamps, as in: A 12"
+  complaint = "Name one coconut and its stamps, as in: A 12"
+  expect game.remark("stick") == complaint
+  expect game.remark(each("peel a; stick", "new hard 7; stick")) == "{told_at(2)}{complaint}"
 }
 
 test "one hint is counted in the singular" {
@@ -504,7 +521,7 @@ fn refusal(replies: [Text], complaint: Str, has_moved: Bool) -> Text {
       + "To finish it, type the line again and stop before that command."
   }
 
-  "Nothing on that line was done. At command {number}, you would have been told:\n{complaint}"
+  "{told_at(number)}{complaint}"
 }
 
 // Types the parts on separate lines, and after each, compares that with the whole line so far. A

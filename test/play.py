@@ -94,6 +94,7 @@ def crowd_the_lines():
     game = subprocess.run(command, input=typed, capture_output=True, check=True)
     assert game.stdout.count(b"DRAWER") == 3 and game.stdout.count(b"coconuts accepted") == 1
     assert game.stdout.count(b"I didn't follow that") == 1
+    assert b"At command 200001, you would have been told:\nI didn't follow" in game.stdout
     assert game.stdout.count(b"A needs it") == 50_000
     assert game.stdout.count(b"Noted for B: 10+26") == 1
     assert b"You took 50,000 hints" in game.stdout, game.stdout[-200:]
