@@ -101,9 +101,10 @@ test "empty parts are skipped, and only the last count is kept" {
 test "a line goes on into a new deal, and stops at quit" {
   replay(:easy, 3, """
     > A 8; new normal 1; A 5 14 17; NOTES; quit; hint
+    At 581g, A tips the scale: its rate is up from 40c to 48c.
+
     === normal deal 1 ===
     stuck on   A   -   -    -    A    -    A    -    -    -
-    At 581g, A tips the scale: its rate is up from 40c to 48c.
     A fresh row of coconuts rolls in.
     At 806g, A tips the scale: its rate is up from 30c to 36c.
     Noted for A: 5+14+17.
@@ -134,13 +135,14 @@ test "nothing after a complaint is carried out" {
 test "the ending is kept when a new deal follows it" {
   replay(:easy, 3, """
     > A 8 14 26; B 1 35; new easy 1; notes
-    === easy deal 1 ===
-    stuck on   -   -    -   -    -    -    -
     At 596g, A tips the scale: its rate is up from 40c to 48c.
     Noted for A: 8+14+26.
     Noted for B: 1+35.
     Thump! Every coconut is exact, and off they roll. You took no hints.
     Type new for another deal, or quit.
+
+    === easy deal 1 ===
+    stuck on   -   -    -   -    -    -    -
     A fresh row of coconuts rolls in.
     A: 2 still to find
     B: 1 still to find
@@ -211,5 +213,39 @@ test "a complaint about a later command says that nothing was done, and which co
     0 of 2 coconuts accepted.
     A: 1 still to find
     B: 2 still to find
+    """)
+}
+
+test "the old deal's hint comes above the new board" {
+  replay(:easy, 3, """
+    > hint; new easy 1
+    Save the 26c for A, which needs it.
+
+    === easy deal 1 ===
+    stuck on   -   -    -   -    -    -    -
+    A fresh row of coconuts rolls in.
+    > hint
+    Save the 26c for B, which needs it.
+    """)
+}
+
+test "everything before a line's last new comes above the board" {
+  replay(:easy, 3, """
+    > reveal B; B 10 26; notes; new normal 1; hint; new easy 1; A 2; hint
+    1+35 pays for B, but may not be the answer.
+    Noted for B: 10+26.
+    A: 1 still to find
+    B: 0 still to find
+      1+35
+      10+26
+    A fresh row of coconuts rolls in.
+    Save the 23c for C, which needs it.
+
+    === easy deal 1 ===
+    stuck on   A   -    -   -    -    -    -
+    A fresh row of coconuts rolls in.
+    At 530g, A tips the scale: its rate is up from 21c to 29c.
+    0 of 2 coconuts accepted.
+    Save the 26c for B, which needs it.
     """)
 }
