@@ -495,7 +495,7 @@ fn Game.spell(self, part: Part) -> Text {
 
 // Cuts up the replies to separate lines, and puts them together by the rules in NOTES.md.
 fn merged(replies: [Text]) -> Text {
-  var board = "", lines = List<Str>()
+  var above = "", board = "", lines = List<Str>()
   for said in replies {
     var below = said[..]
     if said.starts_with("\n===") {
@@ -504,10 +504,15 @@ fn merged(replies: [Text]) -> Text {
       lines.retain(line => not line.ends_with(" coconuts accepted."))
     }
 
+    if below == "A fresh row of coconuts rolls in." {
+      for line in lines { above.add("{line}\n") }
+      lines.clear()
+    }
+
     lines.extend(below.lines())
   }
 
-  board + lines.join("\n")
+  above + board + lines.join("\n")
 }
 
 // The reply to a line whose command is refused, by the rules in NOTES.md. It's given the replies to
@@ -583,4 +588,33 @@ test "after the finish, any three commands and a reveal do on one line what they
   choices: List<Part> = [:pay(0), :pay(1), :peel(0), :hint, :look, :blank, :mistyped, :new(3)]
   parts = List.filled_by(3, _ => choices[each(0..choices.size)])
   compare_with_separate_lines(game, parts + [:ask(1)])
+}
+
+// Types the parts on lines of their own, and returns as one line those that were obeyed.
+fn Game.obeyed_line(edit self, parts: [Part]) -> Text {
+  var line = ""
+  for part in parts {
+    typed = @spell(part)
+    reply = @respond(typed) catch _ { continue }
+    if reply is :say(_) { line.add("{typed};") }
+  }
+
+  line
+}
+
+test "a new deal's board, and all that's below it, owe nothing to the deals before it" (
+  level: Level,
+  number: u8,
+  earlier: List<Part>,
+  later: List<Part>,
+) {
+  set_time_limit(120s)
+  var game = Game(level, number), rehearsal = copy game
+  old_commands = rehearsal.obeyed_line(earlier)
+  new_commands = rehearsal.obeyed_line([Part.new(number)] + later)
+
+  var stranger = sample_game()
+  expect stranger.respond(new_commands) is :say(alone)
+    and game.respond(old_commands + new_commands) is :say(said)
+    and said.cut_text("\n===").1 == alone.cut_text("\n===").1
 }
