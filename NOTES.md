@@ -24,6 +24,7 @@ None.
 11. A line with no semicolon gets just its one command's reply, with nothing added or left out.
 12. A refused line shows no hint, reveal or notes. Its reply is either true of the game that I'm left
     with, or begins by saying that nothing was done.
+13. Nothing below a board was said about an earlier deal.
 
 ## Other rules
 - A stamp never lies across two patches. The player names only the coconut, and the game shifts that
@@ -57,8 +58,9 @@ None.
   to right, and each sees what the one before it did.
 - A part that's empty or only spaces is skipped, and if every part is, the line is a `look`. A part
   with only small words, commas or plus signs is a `look`, as such a line is.
-- If any of the commands shows the board, the reply starts with it, drawn once, as it stands at the
-  end of the line. The commands' other lines follow in order, with nothing added between them.
+- If any of the commands shows the board, it's drawn once, as it stands at the end of the line. The
+  commands' other lines keep their order, with nothing added between them. Those of the commands
+  before the line's last `new` go above the blank line that starts the board, and the rest below it.
 - A count of accepted coconuts is left out if a later command on the line shows the board. The
   ending is never left out, so a `look` after the last move repeats it.
 - `quit` prints the reply so far and leaves. The rest of the line isn't read, even if it's mistyped.

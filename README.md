@@ -47,10 +47,12 @@ Each dotted row is a patch, with its size beside it. Stamps can share a patch if
 | `look`, `help`, `quit` | see the board, read the rules, or leave |
 | `peel B; B 1 35; notes` | do several commands, from left to right, and get one reply |
 
-A line with semicolons draws the board at most once, as it stands at the end. If one of its commands
-is mistyped or refused, the whole line changes nothing. If that's the first command, you get just its
-complaint. If it's a later one, the reply begins `Nothing on that line was done.`, and says which
-command it was and why.
+A line with semicolons draws the board at most once, as it stands at the end. Whatever was said
+before the line's last `new` comes above that board, and the rest below it.
+
+If one of a line's commands is mistyped or refused, the whole line changes nothing. If that's the
+first command, you get just its complaint. If it's a later one, the reply begins `Nothing on that
+line was done.`, and says which command it was and why.
 
 ## The notebook
 A way is a set of stamps that fits a coconut and pays for it exactly. You do the arithmetic, and the
@@ -130,8 +132,9 @@ the deal, and it's proved that no deal skips that check.
 - The text of `notes`, of a reveal and of the `Noted` lines says what the notebook holds, and gives
   away no more. Tests compare it with a slow notebook's, on random games.
 - A line with semicolons leaves the very same game as separate lines would, down to which patch each
-  stamp is on, and its reply is theirs put together under one board. Tests compare the two, on
+  stamp is on, and its reply is theirs put together with one board. Tests compare the two, on
   random games.
+- Nothing below a board was said about an earlier deal.
 - A level and a number keep their deal from one release to the next. Tests hold over 400 deals, and
   the example above, to what they are today.
 - A move does what its words say and nothing else, and the examples in the opening and in

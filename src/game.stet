@@ -266,8 +266,8 @@ fn taken_back(mistake: Mistake, number: Int, has_been_open: Bool) -> Text {
 }
 
 fn Game.write_reply(self, responses: [Response]) -> Text {
-  text = reply.write(responses)
-  if reply.shows_board(responses) { @screen(text) } else { text }
+  (above, below) = reply.write(responses)
+  if reply.shows_board(responses) { above + @screen(below) } else { below }
 }
 
 // Carries out one command. Returns none if it's to quit.
@@ -284,7 +284,7 @@ fn Game.obey(edit self, typed: Str) -> Response? fails Mistake {
     :peel(stamps) => @peel(stamps)
     :new(level, number) => {
       self = Game(level else @level, number else dealer.random_number())
-      :show(["A fresh row of coconuts rolls in."], none)
+      :new_deal("A fresh row of coconuts rolls in.")
     }
     :hint => :say(@hint())
     :reveal_way(coconut) => :say(@reveal_way(coconut))

@@ -157,9 +157,9 @@ test "commands on one line see what the ones before did, and share the last boar
 
 test "the ending is never left out" {
   var game = sample_game()
-  said = game.remark("a 12 15; b 8 19; look; new 1")
+  :say(said) = game.respond("a 12 15; b 8 19; look; new 1") else panic("the line doesn't quit")
   expect said.count("Thump!") == 2 and not said.contains("accepted")
-  expect said.ends_with("or quit.\nA fresh row of coconuts rolls in.")
+  expect said.ends_with("or quit.\n{game.screen("A fresh row of coconuts rolls in.")}")
 }
 
 fn told_at(number: Int) -> Text {

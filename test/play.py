@@ -100,6 +100,15 @@ def crowd_the_lines():
     assert b"You took 50,000 hints" in game.stdout, game.stdout[-200:]
 
 
+def crowd_the_deals():
+    typed = (b"hint;" * 200 + b"new 1;") * 1_000 + b"\n"
+    command = [PROGRAM, "-l", "easy", "-d", "3"]
+    game = subprocess.run(command, input=typed, capture_output=True, check=True)
+    above, below = game.stdout.split(b"\n\n=== easy deal 1 ===\n")
+    assert above.count(b"needs it") == 200_000 and above.count(b"rolls in") == 999
+    assert below.endswith(b"-\n\nA fresh row of coconuts rolls in.\n"), below
+
+
 def give_unreadable_input():
     folder = os.open(".", os.O_RDONLY)
     game = subprocess.run([PROGRAM, "-d", "1"], stdin=folder, capture_output=True, text=True)
@@ -126,5 +135,6 @@ play_deals()
 send_huge_input()
 flood_the_notebook()
 crowd_the_lines()
+crowd_the_deals()
 give_unreadable_input()
 lose_the_output()
