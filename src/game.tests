@@ -214,6 +214,16 @@ test "help explains notes, reveal and the semicolon" {
   expect help.contains("\npeel A; A 7 ")
 }
 
+test "h is help, and costs no hint" {
+  var game = Game(:easy, 3)
+  help = "{rules}\n\n{commands}"
+  expect game.respond("h") == :say(help)
+  expect game.respond("H; notes") == :say("{help}\nA: 1 still to find\nB: 2 still to find")
+  expect game == Game(:easy, 3)
+  expect game.remark("A 8 14 26; B 1 35").contains("You took no hints.")
+  expect game.respond("h") == :say(help)
+}
+
 test "stamps that don't all fit are all refused" {
   var game = sample_game()
   expect game.remark("a 19") == "No room on A: a stamp of size 5 won't fit patches of 4, 3."
