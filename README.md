@@ -47,6 +47,16 @@ Each dotted row is a patch, with its size beside it. Stamps can share a patch if
 | `look`, `help`, `quit` | see the board, read the rules, or leave |
 | `peel B; B 1 35; notes` | do several commands, from left to right, and get one reply |
 
+Some commands have short forms or other words:
+
+| Command | Also |
+|-|-|
+| `stick` | `s`, `put`, or no word at all |
+| `peel` | `p` |
+| `look` | an empty line |
+| `help` | `h`, `?` |
+| `quit` | `q`, `exit` |
+
 A line with semicolons draws the board at most once, as it stands at the end. Whatever was said
 before the line's last `new` comes above that board, and the rest below it.
 

@@ -1,5 +1,8 @@
 import ./sample
 
+const readme: Str = embed "../README.md"
+const source: Str = embed "command.stet"
+
 // The 8c and 12c are on A, and the 19c is on B.
 fn parsed(line: Str) -> Command {
   var board = sample.board()
@@ -25,6 +28,51 @@ test "each word that stands alone is its own command" {
   expect parsed(each("notes", "NOTES", "the notes")) == :notes
   expect parsed(each("help", "?")) == :help
   expect parsed(each("quit", "exit", "q")) == :quit
+}
+
+// The command that a line starting with this word can be, if there is one.
+fn meaning(word: Str) -> Text? {
+  for rest in ["", "a", "b 5"] {
+    asked = parsed("{word} {rest}") catch _ { continue }
+    return match asked {
+      :stick(_, _) => "stick"
+      :peel(_) => "peel"
+      :new(_, _) => "new"
+      :hint => "hint"
+      :reveal_way(_) => "reveal"
+      :notes => "notes"
+      :look => "look"
+      :help => "help"
+      :quit => "quit"
+    }
+  }
+
+  none
+}
+
+// Each command's name, and each other word that the README gives for it, with that name.
+fn listed_words() -> Map<Text, Text> {
+  names = ["stick", "peel", "new", "hint", "reveal", "notes", "look", "help", "quit"]
+  var listed = Map.of(names, name => (Text(name), Text(name)))
+  (_, some(rest)) =
+    readme.cut_text("| Command | Also |\n|-|-|\n") else panic("the README lists the other words")
+  for row in rest.cut_text("\n\n").0.lines() {
+    cells = row.split('`').list()
+    for at in 1..cells.size by 2 { listed[cells[at]] = cells[1] }
+  }
+
+  listed
+}
+
+test "a word does what the README lists it for, and no other word is a command" {
+  listed = listed_words()
+
+  // The parser can only know a word that stands between quotes in its source.
+  quoted = source.split('"')
+    .map(word => Text(word))
+    .filter(word => { not (word.trim() is "" | "," | "+" or fillers.has(word)) })
+
+  expect (listed.keys() + quoted).filter(word => meaning(word) != listed.get(word)) == []
 }
 
 test "sticking can be spelled many ways" {
