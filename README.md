@@ -149,4 +149,5 @@ the deal, and it's proved that no deal skips that check.
   the example above, to what they are today.
 - A move does what its words say and nothing else, and the examples in the opening and in
   complaints can be typed as they stand, until the deal is finished.
+- The table of short forms and other words is right, and leaves none out.
 - Reading commands, drawing the board, putting hints and remarks into words, and the exit codes.

@@ -58,9 +58,9 @@ pub fn parse(line: Str, board: Board) -> Command {
   words = typed.filter(word => not fillers.has(word))
   asked: Command = match words[..] {
     [] | ["look"] => :look
-    ["hint" | "h"] => :hint
+    ["hint"] => :hint
     ["notes"] => :notes
-    ["help" | "?"] => :help
+    ["help" | "h" | "?"] => :help
     ["quit" | "exit" | "q"] => :quit
     ["new", ..] => parse_new(words[1..])
     ["reveal", ..] => parse_reveal(words[1..], board)

@@ -24,9 +24,9 @@ test "semicolons separate commands, and parts with only spaces are skipped" {
 
 test "each word that stands alone is its own command" {
   expect parsed(each("look", "", "  ", "LOOK")) == :look
-  expect parsed(each("hint", "h")) == :hint
+  expect parsed("hint") == :hint
   expect parsed(each("notes", "NOTES", "the notes")) == :notes
-  expect parsed(each("help", "?")) == :help
+  expect parsed(each("help", "h", "?")) == :help
   expect parsed(each("quit", "exit", "q")) == :quit
 }
 
