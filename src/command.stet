@@ -145,8 +145,21 @@ fn parse_stick(words: [Str], board: Board) -> Command {
   :stick(coconuts[0], stamps)
 }
 
+spec fn names_a_stamp(words: [Str], board: Board) -> Bool {
+  any word in words { parse_target(word, board) returns :stamp(_) }
+}
+
 // Peels the stamps that are named, or everything from the coconuts if no stamp is.
 fn parse_peel(words: [Str], board: Board) -> Command {
+  // If a stamp is named, nothing comes off one coconut when the words name another.
+  claim if succeeds and result is :peel(peeled) and names_a_stamp(words, board) {
+    every word in words {
+      if parse_target(word, board) returns :coconut(named) {
+        every stamp in peeled { board.pieces.get(stamp)?.holder() == named }
+      }
+    }
+  }
+
   if words.is_empty() { fail mistake("Peel what? Name a stamp, a coconut or all.") }
 
   var coconuts = List<Size>(), stamps = List<Size>()

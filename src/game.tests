@@ -465,6 +465,21 @@ test "a line that's obeyed does all that its words say, and nothing else" {
   expect misread.first_items(3) == []
 }
 
+test "a peel never takes a stamp off one coconut when it's said to be on another" {
+  var start = Game(:normal, 1)
+  _ = start.remark("A 5 14; B 6; C 7")
+  pairs = List.filled_by(each(1..=3), _ => (each(0..3), each(0..3)))
+  said = pairs.map(((stamp, coconut)) => {
+    "{start.board.pieces[stamp].stamp.value} off {view.letter(coconut)}"
+  })
+
+  var game = copy start
+  _ = game.remark("peel {said.join(" and ")}")
+  for (stamp, coconut) in pairs {
+    if start.board.pieces[stamp].holder() != coconut { expect game == start }
+  }
+}
+
 // Random sticks seldom pay exactly, so `pay` sticks what a coconut has in the answer.
 type Part =
   | pay(coconut: u8)
