@@ -25,6 +25,7 @@ None.
 12. A refused line shows no hint, reveal or notes. Its reply is either true of the game that I'm left
     with, or begins by saying that nothing was done.
 13. Nothing below a board was said about an earlier deal.
+14. A peel never takes a stamp off one coconut when I said that it was on another.
 
 ## Other rules
 - A stamp never lies across two patches. The player names only the coconut, and the game shifts that
@@ -36,8 +37,11 @@ None.
   on normal and 7 on hard.
 - Sticking a stamp that's on another coconut moves it, and the game says so.
 - The stamps on one line all go on, or none does.
-- If a peel names stamps and coconuts, only those stamps come off. It's refused unless each stamp is
-  on one of the coconuts, and each coconut has one of the stamps.
+- If a peel names stamps and a coconut, only those stamps come off, and it's refused unless they're
+  all on that coconut.
+- A peel that names a stamp and two or more different coconuts gets `Peel stamps off one coconut at a
+  time, or name just the stamps.`, even after the finish. Only a complaint about an unknown word,
+  coconut or stamp comes first.
 - An accepted coconut can still be changed, until all are accepted. Then stick, peel, hint and
   reveal are refused, and `notes` still works.
 - A hint names a stamp on the wrong coconut first, then a spare that's stuck on, and then a stamp in

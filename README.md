@@ -47,6 +47,9 @@ Each dotted row is a patch, with its size beside it. Stamps can share a patch if
 | `look`, `help`, `quit` | see the board, read the rules, or leave |
 | `peel B; B 1 35; notes` | do several commands, from left to right, and get one reply |
 
+A peel that names a stamp can name only one coconut, as in `peel 10 26 off B`. To peel from several
+at once, name just the stamps, as in `peel 8 26`, or just the coconuts, as in `peel A B`.
+
 Some commands have short forms or other words:
 
 | Command | Also |
@@ -79,9 +82,9 @@ longer count as still to find. [NOTES.md](NOTES.md) has the exact rules.
 
 ## What's proved
 The proofs cover what a command does to the game, once it has been read. They don't rule out a panic
-or an endless search. Writing the reply is only tested, and so is reading the line: cutting it at
-its semicolons, finding the stamps and coconuts that it names, and refusing a move that makes no
-sense, such as peeling a stamp that's in the drawer.
+or an endless search. Except where it says so below, writing the reply is only tested, and so is
+reading the line: cutting it at its semicolons, finding the stamps and coconuts that it names, and
+refusing a move that makes no sense, such as peeling a stamp that's in the drawer.
 
 ### Postage
 - A coconut is accepted exactly when its stamps add up to the table's rate for its weight with those
@@ -93,6 +96,8 @@ sense, such as peeling a stamp that's in the drawer.
 ### Commands
 - Sticking puts the stamps that you name on the coconut, and peeling puts them in the drawer. No
   other stamp goes on or comes off a coconut.
+- A peel that names a stamp takes nothing off one coconut if it names another. Cutting the command
+  into words, and telling what each word names, are only tested.
 - `hint` and `reveal` change only the notebook and the count of hints. `notes`, `look` and `help`
   change nothing. `new` starts afresh, with an empty notebook.
 - A line's commands are obeyed from left to right, up to the first `quit`. Each starts from what the

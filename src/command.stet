@@ -166,12 +166,22 @@ fn parse_peel(words: [Str], board: Board) -> Command {
   if words is ["all"] {
     coconuts = List.filled_by(board.coconuts.size, i => Size(i))
   } else {
-    for word in words {
+    for at, word in words {
+      invariant if names_a_stamp(words[..at], board) { not stamps.is_empty() }
+      invariant every earlier in words[..at] {
+        if parse_target(earlier, board) returns :coconut(named) { coconuts.has(named) }
+      }
+
       match parse_target(word, board) {
         :coconut(coconut) => _ = coconuts.push_unique(coconut)
         :stamp(stamp) => _ = stamps.push_unique(stamp)
       }
     }
+  }
+
+  // Small words are dropped, so there's no telling which stamp goes with which coconut.
+  if not stamps.is_empty() and coconuts.size > 1 {
+    fail mistake("Peel stamps off one coconut at a time, or name just the stamps.")
   }
 
   for stamp in stamps {
@@ -184,12 +194,6 @@ fn parse_peel(words: [Str], board: Board) -> Command {
 
   if stamps.is_empty() {
     stamps = coconuts.flat_map(coconut => board.stamps_on(coconut))
-  } else {
-    for coconut in coconuts {
-      if not stamps.any(stamp => board.pieces[stamp].holder() == coconut) {
-        fail mistake("None of those stamps is on {view.letter(coconut)}.")
-      }
-    }
   }
 
   if stamps.is_empty() { fail mistake("There's nothing there to peel.") }

@@ -114,9 +114,24 @@ test "peeling takes stamps, coconuts or all" {
   expect parse("peel all", sample.board()) fails Mistake { .. }
 }
 
-test "a peel that names stamps is refused if it also names a coconut that has none of them" {
-  expect complaint(each("peel 8 off a and b", "peel 8 12 b a")) == "None of those stamps is on B."
-  expect parsed("peel 8 off a and 19 off b") == :peel([1, 4])
+test "a peel that names a stamp can name only one coconut" {
+  expect complaint(
+    each(
+      "peel 8 off a and b",
+      "peel 8 12 b a",
+      "peel 8 off a and 19 off b",
+      "peel a b 5",
+      "peel 8 from a to b",
+    )
+  ) == "Peel stamps off one coconut at a time, or name just the stamps."
+  expect parsed("peel 8 off a and 12 off A") == :peel([1, 2])
+  expect parsed("peel a b") == :peel([1, 2, 4])
+}
+
+test "a peel's unknown word, coconut or stamp is pointed out before its second coconut" {
+  expect complaint("peel 8 a b dance") == "I didn't follow that. Type help to see the commands."
+  expect complaint("peel 8 a b c") == "There's no coconut C. They run from A to B."
+  expect complaint("peel 8 a b 6") == "There's no 6c stamp."
 }
 
 test "reveal takes one of the deal's coconuts, and nothing else" {

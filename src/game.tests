@@ -27,6 +27,7 @@ test "a deal is played to its end, by way of a dead end" {
       + "Type new for another deal, or quit."
   expect game.remark(each("peel a", "a 5", "hint", "reveal a"))
     == "These coconuts are already in the post. Type new for more."
+  expect game.remark("peel 12 off a and 8 off b").starts_with("Peel stamps off one coconut")
   expect game.remark("quit") == "goodbye"
 }
 
