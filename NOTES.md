@@ -22,8 +22,8 @@ None.
 10. Commands that are obeyed on one line leave the stamps, the notebook and the count of hints just
     as they would on separate lines.
 11. A line with no semicolon gets just its one command's reply, with nothing added or left out.
-12. A refused line shows no hint, reveal or notes. Its reply is either true of the game that I'm left
-    with, or begins by saying that nothing was done.
+12. A refused line shows no hint, reveal or notes. Its reply is either true of the game that I'm
+    left with, or begins by saying that nothing was done.
 13. Nothing below a board was said about an earlier deal.
 14. A peel never takes a stamp off one coconut when I said that it was on another.
 
@@ -39,8 +39,8 @@ None.
 - The stamps on one line all go on, or none does.
 - If a peel names stamps and a coconut, only those stamps come off, and it's refused unless they're
   all on that coconut.
-- A peel that names a stamp and two or more different coconuts gets `Peel stamps off one coconut at a
-  time, or name just the stamps.`, even after the finish. Only a complaint about an unknown word,
+- A peel that names a stamp and two or more different coconuts gets `Peel stamps off one coconut at
+  a time, or name just the stamps.`, even after the finish. Only a complaint about an unknown word,
   coconut or stamp comes first.
 - An accepted coconut can still be changed, until all are accepted. Then stick, peel, hint and
   reveal are refused, and `notes` still works.
@@ -70,12 +70,12 @@ None.
 - `quit` prints the reply so far and leaves. The rest of the line isn't read, even if it's mistyped.
 - The first refusal takes back the whole line. Nothing after it is carried out, not even `quit`, and
   a hint or a reveal before it is neither shown nor counted.
-- Commands are numbered from 1, not counting skipped parts. If command 1 is refused, the reply is its
-  complaint alone. A later one's complaint follows the line `Nothing on that line was done. At
+- Commands are numbered from 1, not counting skipped parts. If command 1 is refused, the reply is
+  its complaint alone. A later one's complaint follows the line `Nothing on that line was done. At
   command 2, you would have been told:`, with its number.
 - If that complaint would be "already in the post", and a move on the same line finished the deal,
-  the reply is `Nothing on that line was done. The deal would be finished before command 2.` and then
-  `To finish it, type the line again and stop before that command.`
+  the reply is `Nothing on that line was done. The deal would be finished before command 2.` and
+  then `To finish it, type the line again and stop before that command.`
 
 ### The notebook
 - A way for a coconut is a set of the deal's stamps that fits it and pays for it exactly, wherever
