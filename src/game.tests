@@ -1,3 +1,4 @@
+import ./player { remark, say, type_lines }
 import ./sample
 import ./solver
 
@@ -8,69 +9,61 @@ fn sample_game() -> Game {
   Game { level: :easy, number: 0, deal: dealt, board, notebook: Notebook(board) }
 }
 
-// What the clerk says to a line, without the board.
-fn Game.remark(edit self, line: Str) -> Text {
-  reply = @respond(line) catch mistake { return mistake.message }
-  :say(text) = reply else return "goodbye"
-  text.split_text("\n\n").last() else panic("a split has a part")
-}
-
 test "a deal is played to its end, by way of a dead end" {
   var game = sample_game()
-  expect game.remark("a 8 12") == "Noted for A: 8+12.\n1 of 2 coconuts accepted."
-  expect game.remark("b 8 19")
+  expect remark(edit game, "a 8 12") == "Noted for A: 8+12.\n1 of 2 coconuts accepted."
+  expect remark(edit game, "b 8 19")
     == "The 8c came off A.\nNoted for B: 8+19.\n1 of 2 coconuts accepted."
-  expect game.remark("a 15")
+  expect remark(edit game, "a 15")
     == "At 605g, A tips the scale: its rate is up from 20c to 27c.\n"
       + "Noted for A: 12+15.\n"
       + "Thump! Every coconut is exact, and off they roll. You took no hints.\n"
       + "Type new for another deal, or quit."
-  expect game.remark(each("peel a", "a 5", "hint", "reveal a"))
+  expect remark(edit game, each("peel a", "a 5", "hint", "reveal a"))
     == "These coconuts are already in the post. Type new for more."
-  expect game.remark("peel 12 off a and 8 off b").starts_with("Peel stamps off one coconut")
-  expect game.remark("quit") == "goodbye"
+  expect remark(edit game, "peel 12 off a and 8 off b").starts_with("Peel stamps off one coconut")
+  expect remark(edit game, "quit") == "(the game ends)"
 }
 
 test "peeling can bring the price back down" {
   var game = sample_game()
-  _ = game.remark("a 5 15")
-  expect game.remark("a 5") == "The 5c was already on A.\n0 of 2 coconuts accepted."
-  expect game.remark("peel 5")
+  _ = say(edit game, "a 5 15")
+  expect remark(edit game, "a 5") == "The 5c was already on A.\n0 of 2 coconuts accepted."
+  expect remark(edit game, "peel 5")
     == "At 599g, A is back down from 27c to 20c.\n0 of 2 coconuts accepted."
 }
 
 test "a way is noted once, whether a stick or a peel finds it" {
   var game = Game(:normal, 1)
-  expect game.remark("A 23 6 7").ends_with("\nNoted for A: 6+7+23.\n1 of 3 coconuts accepted.")
-  expect game.remark("peel 6").ends_with("\nNoted for A: 7+23.\n1 of 3 coconuts accepted.")
-  expect game.remark("A 6").ends_with("up from 30c to 36c.\n1 of 3 coconuts accepted.")
+  expect remark(edit game, "A 23 6 7")
+    .ends_with("\nNoted for A: 6+7+23.\n1 of 3 coconuts accepted.")
+  expect remark(edit game, "peel 6").ends_with("\nNoted for A: 7+23.\n1 of 3 coconuts accepted.")
+  expect remark(edit game, "A 6").ends_with("up from 30c to 36c.\n1 of 3 coconuts accepted.")
 }
 
 test "a move notes every coconut that it leaves accepted, in the coconuts' order" {
   var game = Game(:normal, 2)
-  for line in ["A 24 33 4", "B 1 52"] { _ = game.remark(line) }
-  expect game.remark("B 4")
+  type_lines(edit game, ["A 24 33 4", "B 1 52"])
+  expect remark(edit game, "B 4")
     == "The 4c came off A.\nNoted for A: 24+33.\nNoted for B: 1+4+52.\n2 of 3 coconuts accepted."
 }
 
 test "notes lists the found ways in order, even after the finish, and new empties it" {
   var game = Game(:easy, 1)
-  for line in ["A 3 26", "peel A", "A 2 12 15"] { _ = game.remark(line) }
+  type_lines(edit game, ["A 3 26", "peel A", "A 2 12 15"])
   expect game.respond("notes") == :say("A: 0 still to find\n  2+12+15\n  3+26\nB: 1 still to find")
-  expect game.remark("B 3 26").contains("You took no hints.")
-  expect game.remark("notes").contains("\nB: 0 still to find")
-  _ = game.remark("new easy 1")
-  expect game.remark("notes") == "A: 2 still to find\nB: 1 still to find"
+  expect remark(edit game, "B 3 26").contains("You took no hints.")
+  expect remark(edit game, "notes").contains("\nB: 0 still to find")
+  _ = say(edit game, "new easy 1")
+  expect remark(edit game, "notes") == "A: 2 still to find\nB: 1 still to find"
 }
 
 test "hints settle their stamps, which cross off ways whether they're found or not" {
   var game = Game(:hard, 1)
-  for line in ["A 9 21 32", "peel A", "C 4 9 54", "peel C", "D 54", "hint", "peel 54"] {
-    _ = game.remark(line)
-  }
+  type_lines(edit game, ["A 9 21 32", "peel A", "C 4 9 54", "peel C", "D 54", "hint", "peel 54"])
 
-  for line in ["B 1", "hint", "hint", "peel 1", "B 13", "hint"] { _ = game.remark(line) }
-  expect game.remark("notes") == """
+  type_lines(edit game, ["B 1", "hint", "hint", "peel 1", "B 13", "hint"])
+  expect remark(edit game, "notes") == """
     A: 3 still to find; needs 1c
       9+21+32 (no: it lacks the 1c)
     B: 4 still to find
@@ -83,19 +76,19 @@ test "hints settle their stamps, which cross off ways whether they're found or n
 
 test "a settled stamp can be stuck anywhere, and a way that's crossed off is still noted" {
   var game = Game(:easy, 3)
-  expect game.remark("hint") == "Save the 26c for A, which needs it."
-  expect game.remark("B 10 26") == "Noted for B: 10+26.\n1 of 2 coconuts accepted."
-  expect game.remark("notes")
+  expect remark(edit game, "hint") == "Save the 26c for A, which needs it."
+  expect remark(edit game, "B 10 26") == "Noted for B: 10+26.\n1 of 2 coconuts accepted."
+  expect remark(edit game, "notes")
     == "A: 1 still to find; needs 26c\nB: 1 still to find\n  10+26 (no: A needs the 26c)"
 }
 
 test "finding a coconut's last way settles what its ways share, and that can settle more" {
   var game = Game(:normal, 2)
-  for line in ["A 24 33", "B 1 4 52"] { _ = game.remark(line) }
-  expect game.remark("notes")
+  type_lines(edit game, ["A 24 33", "B 1 4 52"])
+  expect remark(edit game, "notes")
     == "A: 6 still to find\n  24+33\nB: 1 still to find\n  1+4+52\nC: 1 still to find"
-  _ = game.remark("C 7 33")
-  expect game.remark("notes") == """
+  _ = say(edit game, "C 7 33")
+  expect remark(edit game, "notes") == """
     A: 1 still to find
       24+33 (no: C needs the 33c)
     B: 0 still to find; needs 1c, 4c, 52c
@@ -107,16 +100,17 @@ test "finding a coconut's last way settles what its ways share, and that can set
 
 test "a hint that crosses off a coconut's last unfound way settles its needs" {
   var game = Game(:easy, 3)
-  for line in ["B 1 35", "hint"] { _ = game.remark(line) }
-  expect game.remark("notes")
+  type_lines(edit game, ["B 1 35", "hint"])
+  expect remark(edit game, "notes")
     == "A: 1 still to find; needs 26c\nB: 0 still to find; needs 1c, 35c\n  1+35"
 }
 
 test "the reason for crossing off a way is the stamp that was settled earliest" {
   // The 10+26 also lacks the 1c, but B needs that only because A needs the 26c.
   var game = Game(:easy, 3)
-  for line in ["B 10 26", "peel B", "B 1 35", "A 8 14 26"] { _ = game.remark(line) }
-  expect game.remark("notes").ends_with("needs 1c, 35c\n  1+35\n  10+26 (no: A needs the 26c)")
+  type_lines(edit game, ["B 10 26", "peel B", "B 1 35", "A 8 14 26"])
+  expect remark(edit game, "notes")
+    .ends_with("needs 1c, 35c\n  1+35\n  10+26 (no: A needs the 26c)")
 }
 
 test "reveal finds a way, moves nothing, and counts as a hint only if it finds one" {
@@ -128,19 +122,19 @@ test "reveal finds a way, moves nothing, and counts as a hint only if it finds o
   before = copy game
   expect game.respond("reveal A") == :say("There's nothing left to find for A.")
   expect game == before
-  expect not game.remark("A 2 12 15").contains("Noted")
-  expect game.remark("B 3 26").contains("You took 2 hints.")
+  expect not remark(edit game, "A 2 12 15").contains("Noted")
+  expect remark(edit game, "B 3 26").contains("You took 2 hints.")
 }
 
 test "reveal can settle a stamp, and passes over ways that are found or crossed off" {
   var game = Game(:easy, 3)
-  _ = game.remark("B 1 35")
-  expect game.remark("reveal B").starts_with("10+26 pays for B")
+  _ = say(edit game, "B 1 35")
+  expect remark(edit game, "reveal B").starts_with("10+26 pays for B")
 
   game = Game(:easy, 3)
-  for line in ["reveal A", "reveal B"] { _ = game.remark(line) }
-  expect game.remark("reveal B") == "There's nothing left to find for B."
-  expect game.remark("notes").ends_with("B: 0 still to find; needs 1c, 35c\n  1+35")
+  type_lines(edit game, ["reveal A", "reveal B"])
+  expect remark(edit game, "reveal B") == "There's nothing left to find for B."
+  expect remark(edit game, "notes").ends_with("B: 0 still to find; needs 1c, 35c\n  1+35")
 }
 
 test "commands on one line see what the ones before did, and share the last board" {
@@ -169,21 +163,21 @@ fn told_at(number: Int) -> Text {
 
 test "a mistyped line gets just its first complaint, and changes nothing" {
   var game = sample_game()
-  _ = game.remark("b 19")
+  _ = say(edit game, "b 19")
   before = copy game
   obeyed = each("", "a 8 12;", "peel b;", "hint; reveal a; notes;", "new 3; new 4;")
   rest = each("", "; hint", "; quit", "; peel")
   lead_in = if obeyed == "" { "" } else { told_at(obeyed.count(";") + 1) }
-  expect game.remark("{obeyed} a 99 {rest}") == "{lead_in}There's no 99c stamp."
+  expect remark(edit game, "{obeyed} a 99 {rest}") == "{lead_in}There's no 99c stamp."
   expect game == before
 }
 
 test "a move that's refused takes back the rest of its line" {
   var game = sample_game()
   before = copy game
-  expect game.remark("a 8 12; hint; a 19").starts_with("{told_at(3)}No room on A")
+  expect remark(edit game, "a 8 12; hint; a 19").starts_with("{told_at(3)}No room on A")
   expect game == before
-  expect game.remark("a 12 15; b 8 19; hint")
+  expect remark(edit game, "a 12 15; b 8 19; hint")
     == "Nothing on that line was done. The deal would be finished before command 3.\n"
       + "To finish it, type the line again and stop before that command."
   expect game == before
@@ -191,12 +185,13 @@ test "a move that's refused takes back the rest of its line" {
 
 test "a command that's mistyped after the line has finished the deal gets its own complaint" {
   var game = sample_game()
-  expect game.remark("a 12 15; b 8 19; peel 5") == "{told_at(3)}The 5c is already in the drawer."
+  expect remark(edit game, "a 12 15; b 8 19; peel 5")
+    == "{told_at(3)}The 5c is already in the drawer."
 }
 
 test "a part with only small words is numbered, since it's a look" {
   var game = sample_game()
-  expect game.remark("the; ; ,; a 99") == "{told_at(3)}There's no 99c stamp."
+  expect remark(edit game, "the; ; ,; a 99") == "{told_at(3)}There's no 99c stamp."
 }
 
 test "quit gives the reply so far, and ignores the rest" {
@@ -210,7 +205,7 @@ test "quit gives the reply so far, and ignores the rest" {
 
 test "help explains notes, reveal and the semicolon" {
   var game = sample_game()
-  help = game.remark("help")
+  help = remark(edit game, "help")
   expect help.contains("\nnotes ") and help.contains("\nreveal A ")
   expect help.contains("\npeel A; A 7 ")
 }
@@ -221,30 +216,31 @@ test "h is help, and costs no hint" {
   expect game.respond("h") == :say(help)
   expect game.respond("H; notes") == :say("{help}\nA: 1 still to find\nB: 2 still to find")
   expect game == Game(:easy, 3)
-  expect game.remark("A 8 14 26; B 1 35").contains("You took no hints.")
+  expect remark(edit game, "A 8 14 26; B 1 35").contains("You took no hints.")
   expect game.respond("h") == :say(help)
 }
 
 test "stamps that don't all fit are all refused" {
   var game = sample_game()
-  expect game.remark("a 19") == "No room on A: a stamp of size 5 won't fit patches of 4, 3."
-  _ = game.remark("b 12")
+  expect remark(edit game, "a 19") == "No room on A: a stamp of size 5 won't fit patches of 4, 3."
+  _ = say(edit game, "b 12")
   before = copy game.board
-  expect game.remark("b 5 19") == "No room on B: stamps of size 2, 3, 5 won't fit patches of 5, 2."
+  expect remark(edit game, "b 5 19")
+    == "No room on B: stamps of size 2, 3, 5 won't fit patches of 5, 2."
   expect game.board == before
 }
 
 test "notes, look and help change nothing, and a hint only counts itself and is noted" {
   var game = sample_game()
-  _ = game.remark("a 5 8")
-  _ = game.remark("b 19")
+  _ = say(edit game, "a 5 8")
+  _ = say(edit game, "b 19")
   before = copy game
   expect game.respond(each("look", "")) == :say(game.screen("0 of 2 coconuts accepted."))
   expect game.respond("help") == :say("{rules}\n\n{commands}")
-  expect game.remark("notes") == "A: 2 still to find\nB: 1 still to find"
+  expect remark(edit game, "notes") == "A: 2 still to find\nB: 1 still to find"
   expect game == before
 
-  _ = game.remark("hint")
+  _ = say(edit game, "hint")
   var notebook = copy before.notebook
   notebook.note_hint(Settled { stamp: 1, needed_by: 1 })
   expect game == Game { ..before, hints_taken: 1, notebook }
@@ -252,22 +248,22 @@ test "notes, look and help change nothing, and a hint only counts itself and is 
 
 test "a hint puts a stamp that another coconut needs before a spare, and the drawer last" {
   var game = sample_game()
-  _ = game.remark("a 5 8")
-  expect game.remark("hint") == "Peel the 8c off A: B needs it."
-  _ = game.remark("peel 8")
-  expect game.remark("hint") == "Peel the 5c off A: it's a spare."
-  _ = game.remark("peel 5")
-  expect game.remark("hint") == "Save the 19c for B, which needs it."
-  _ = game.remark("b 19 8")
-  expect game.remark("a 12 15").contains("You took 3 hints.")
+  _ = say(edit game, "a 5 8")
+  expect remark(edit game, "hint") == "Peel the 8c off A: B needs it."
+  _ = say(edit game, "peel 8")
+  expect remark(edit game, "hint") == "Peel the 5c off A: it's a spare."
+  _ = say(edit game, "peel 5")
+  expect remark(edit game, "hint") == "Save the 19c for B, which needs it."
+  _ = say(edit game, "b 19 8")
+  expect remark(edit game, "a 12 15").contains("You took 3 hints.")
 }
 
 test "a new deal starts afresh, and keeps the level unless it's given one" {
   var game = sample_game()
-  _ = game.remark("hint")
-  expect game.remark("new hard 7") == "A fresh row of coconuts rolls in."
+  _ = say(edit game, "hint")
+  expect remark(edit game, "new hard 7") == "A fresh row of coconuts rolls in."
   expect game == Game(:hard, 7)
-  _ = game.remark("new 8")
+  _ = say(edit game, "new 8")
   expect game == Game(:hard, 8)
 }
 
@@ -275,23 +271,23 @@ test "the example of a move is one that fits, even if the cheapest stamp doesn't
   // The 2c is of size 5 here, and A's patches are of 3 and 4.
   var game = Game(:easy, 2)
   expect game.opening().ends_with("To stick the 4c on coconut A, type: A 4. For more, type help.")
-  expect game.remark("stick") == "Name one coconut and its stamps, as in: A 4"
-  expect game.remark("A 2").starts_with("No room on A")
-  expect game.remark("A 4").ends_with("0 of 2 coconuts accepted.")
+  expect remark(edit game, "stick") == "Name one coconut and its stamps, as in: A 4"
+  expect remark(edit game, "A 2").starts_with("No room on A")
+  expect remark(edit game, "A 4").ends_with("0 of 2 coconuts accepted.")
 }
 
 test "the example of a move fits once the mistyped line is taken back" {
   var game = sample_game()
-  _ = game.remark("a 12 15")
+  _ = say(edit game, "a 12 15")
   complaint = "Name one coconut and its stamps, as in: A 12"
-  expect game.remark("stick") == complaint
-  expect game.remark(each("peel a; stick", "new hard 7; stick")) == "{told_at(2)}{complaint}"
+  expect remark(edit game, "stick") == complaint
+  expect remark(edit game, each("peel a; stick", "new hard 7; stick")) == "{told_at(2)}{complaint}"
 }
 
 test "one hint is counted in the singular" {
   var game = sample_game()
-  for line in ["hint", "a 12 15"] { _ = game.remark(line) }
-  expect game.remark("b 8 19").contains("You took 1 hint.")
+  type_lines(edit game, ["hint", "a 12 15"])
+  expect remark(edit game, "b 8 19").contains("You took 1 hint.")
 }
 
 test "remarks name the right coconut, and count all that are accepted" {
@@ -299,9 +295,10 @@ test "remarks name the right coconut, and count all that are accepted" {
   expect game.opening().starts_with("\n=== hard deal 1099511627776 ===\n")
   for coconut, letter in ["A", "B", "C"] {
     load = game.deal.answer.stamps_on(coconut).map(i => "{game.board.pieces[i].stamp.value}")
-    expect game.remark("{letter} {load.join(" ")}")
+    expect remark(edit game, "{letter} {load.join(" ")}")
       .ends_with("{coconut + 1} of 4 coconuts accepted.")
-    expect game.remark("{letter} {load[0]}").starts_with("The {load[0]}c was already on {letter}.")
+    expect remark(edit game, "{letter} {load[0]}")
+      .starts_with("The {load[0]}c was already on {letter}.")
   }
 
   smallest = game.deal.answer.pieces
@@ -309,7 +306,7 @@ test "remarks name the right coconut, and count all that are accepted" {
       .min_by(piece => piece.stamp.size)
     else panic("C has stamps")
   value = smallest.stamp.value
-  expect game.remark("D {value}").starts_with("The {value}c came off C.")
+  expect remark(edit game, "D {value}").starts_with("The {value}c came off C.")
 }
 
 // Every hint that would be true just now, in the clerk's words.
@@ -329,8 +326,8 @@ fn true_hints(game: Game) -> List<Text> {
 
 test "a spare is hinted off whichever coconut has it" {
   var game = sample_game()
-  _ = game.remark("b 5")
-  expect game.remark("hint") == "Peel the 5c off B: it's a spare."
+  _ = say(edit game, "b 5")
+  expect remark(edit game, "hint") == "Peel the 5c off B: it's a spare."
 }
 
 type Move = stick(coconut: u8, stamp: u8) | peel(stamp: u8)
@@ -338,7 +335,7 @@ type Move = stick(coconut: u8, stamp: u8) | peel(stamp: u8)
 fn Game.play(edit self, moves: [Move]) {
   values = @board.pieces.map(piece => piece.stamp.value)
   for move in moves {
-    _ = @remark(match move {
+    _ = say(edit self, match move {
       :stick(coconut, stamp) => {
         "{view.letter(Int(coconut) % @board.coconuts.size)} {values[Int(stamp) % values.size]}"
       }
@@ -359,11 +356,11 @@ test "after any moves, what the hints say is true, and doing it finishes the dea
   // At worst, each stamp comes off once and goes on once.
   for _ in 0..2 * game.board.pieces.size {
     if game.board.is_finished() { break }
-    hint = game.remark("hint")
+    hint = remark(edit game, "hint")
     expect true_hints(game).has(hint)
 
     before = copy game.board
-    _ = game.remark(match hint.replace(",", "").words().list()[..] {
+    _ = say(edit game, match hint.replace(",", "").words().list()[..] {
       ["Peel", "the", stamp, ..] => "peel {stamp}"
       ["Save", "the", stamp, "for", coconut, ..] => "{coconut} {stamp}"
       else => panic("an unknown hint: {hint}")
@@ -383,7 +380,7 @@ fn try_example(take game: Game, text: Str, lead_in: Str) {
 
 fn try_complaints(take game: Game) {
   for mistyped in ["stick", "new what", "new easy 3; stick"] {
-    complaint = game.remark(mistyped)
+    complaint = remark(edit game, mistyped)
     try_example(game, complaint, "as in: ")
   }
 }
@@ -453,7 +450,7 @@ fn is_all_used(words: [Str], before: Board, after: Board) -> Bool {
 test "a line that's obeyed does all that its words say, and nothing else" {
   set_time_limit(120s)
   var start = sample_game()
-  for line in ["a 8 12", "b 19"] { _ = start.remark(line) }
+  type_lines(edit start, ["a 8 12", "b 19"])
 
   misread = short_lines().filter(line => {
     var game = copy start
@@ -468,14 +465,14 @@ test "a line that's obeyed does all that its words say, and nothing else" {
 
 test "a peel never takes a stamp off one coconut when it's said to be on another" {
   var start = Game(:normal, 1)
-  _ = start.remark("A 5 14; B 6; C 7")
+  _ = say(edit start, "A 5 14; B 6; C 7")
   pairs = List.filled_by(each(1..=3), _ => (each(0..3), each(0..3)))
   said = pairs.map(((stamp, coconut)) => {
     "{start.board.pieces[stamp].stamp.value} off {view.letter(coconut)}"
   })
 
   var game = copy start
-  _ = game.remark("peel {said.join(" and ")}")
+  _ = say(edit game, "peel {said.join(" and ")}")
   for (stamp, coconut) in pairs {
     if start.board.pieces[stamp].holder() != coconut { expect game == start }
   }
@@ -610,7 +607,7 @@ test "any four commands, even ones that finish the deal, do on one line what the
 test "after the finish, any three commands and a reveal do on one line what they do apart" {
   set_time_limit(120s)
   var game = Game(:easy, 3)
-  _ = game.remark("A 8 14 26; B 1 35")
+  _ = say(edit game, "A 8 14 26; B 1 35")
   choices: List<Part> = [:pay(0), :pay(1), :peel(0), :hint, :look, :blank, :mistyped, :new(3)]
   parts = List.filled_by(3, _ => choices[each(0..choices.size)])
   compare_with_separate_lines(game, parts + [:ask(1)])

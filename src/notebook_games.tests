@@ -1,17 +1,5 @@
-// Whole games with the notebook, as its owner wrote them out. The boards are left out.
-import ./dealer { Level, Number }
-import ./game { Game }
-
-// Types each line that follows a "> ", and expects the lines below it as the reply.
-fn replay(level: Level, number: Number, transcript: Str) {
-  var played = Game(level, number)
-  for turn in "\n{transcript}".split_text("\n> ").list()[1..] {
-    (line, some(expected)) = turn.cut('\n') else panic("each line has a reply")
-    reply = played.respond(line) catch mistake { game.Reply.say(mistake.message) }
-    :say(text) = reply else panic("no transcript quits")
-    expect text.split_text("\n\n").last() == expected
-  }
-}
+// Whole games with the notebook, as its owner wrote them out.
+import ./player { replay }
 
 test "a dead end is crossed off once another coconut needs its stamp" {
   replay(:easy, 3, """
@@ -19,6 +7,8 @@ test "a dead end is crossed off once another coconut needs its stamp" {
     A: 1 still to find
     B: 2 still to find
     > B 10 26
+    === easy deal 3 ===
+    stuck on   -   -    B    -    -    B    -
     Noted for B: 10+26.
     1 of 2 coconuts accepted.
     > notes
@@ -26,6 +16,8 @@ test "a dead end is crossed off once another coconut needs its stamp" {
     B: 1 still to find
       10+26
     > A 8 14 26
+    === easy deal 3 ===
+    stuck on   -   A    B    A    -    A    -
     The 26c came off B.
     At 596g, A tips the scale: its rate is up from 40c to 48c.
     Noted for A: 8+14+26.
@@ -36,8 +28,12 @@ test "a dead end is crossed off once another coconut needs its stamp" {
     B: 1 still to find
       10+26 (no: A needs the 26c)
     > peel B
+    === easy deal 3 ===
+    stuck on   -   A    -    A    -    A    -
     1 of 2 coconuts accepted.
     > B 35 1
+    === easy deal 3 ===
+    stuck on   B   A    -    A    -    A    B
     Noted for B: 1+35.
     Thump! Every coconut is exact, and off they roll. You took no hints.
     Type new for another deal, or quit.
@@ -53,20 +49,30 @@ test "a dead end is crossed off once another coconut needs its stamp" {
 test "a peel finds a way, and one need crosses off ways of two coconuts" {
   replay(:normal, 1, """
     > A 6 7 23
+    === normal deal 1 ===
+    stuck on   -   A   A    -    -    -    -    A    -    -
     At 805g, A tips the scale: its rate is up from 30c to 36c.
     Noted for A: 6+7+23.
     1 of 3 coconuts accepted.
     > peel 6
+    === normal deal 1 ===
+    stuck on   -   -   A    -    -    -    -    A    -    -
     At 796g, A is back down from 36c to 30c.
     Noted for A: 7+23.
     1 of 3 coconuts accepted.
     > A 6
+    === normal deal 1 ===
+    stuck on   -   A   A    -    -    -    -    A    -    -
     At 805g, A tips the scale: its rate is up from 30c to 36c.
     1 of 3 coconuts accepted.
     > peel A
+    === normal deal 1 ===
+    stuck on   -   -   -    -    -    -    -    -    -    -
     At 789g, A is back down from 36c to 30c.
     0 of 3 coconuts accepted.
     > B 5 14 23
+    === normal deal 1 ===
+    stuck on   B   -   -    -    B    -    -    B    -    -
     Noted for B: 5+14+23.
     1 of 3 coconuts accepted.
     > notes
@@ -77,6 +83,8 @@ test "a peel finds a way, and one need crosses off ways of two coconuts" {
       5+14+23
     C: 1 still to find
     > C 12 16 23
+    === normal deal 1 ===
+    stuck on   B   -   -    C    B    C    -    C    -    -
     The 23c came off B.
     Noted for C: 12+16+23.
     1 of 3 coconuts accepted.
@@ -94,12 +102,18 @@ test "a peel finds a way, and one need crosses off ways of two coconuts" {
 test "one move finds two ways, and one need leads to another" {
   replay(:normal, 2, """
     > A 24 33 4
+    === normal deal 2 ===
+    stuck on   -   A   -   -    -    A    -    -    A    -
     At 792g, A tips the scale: its rate is up from 49c to 57c.
     0 of 3 coconuts accepted.
     > B 1 52
+    === normal deal 2 ===
+    stuck on   B   A   -   -    -    A    -    -    A    B
     At 789g, B tips the scale: its rate is up from 49c to 57c.
     0 of 3 coconuts accepted.
     > B 4
+    === normal deal 2 ===
+    stuck on   B   B   -   -    -    A    -    -    A    B
     The 4c came off A.
     Noted for A: 24+33.
     Noted for B: 1+4+52.
@@ -111,6 +125,8 @@ test "one move finds two ways, and one need leads to another" {
       1+4+52
     C: 1 still to find
     > C 7 33
+    === normal deal 2 ===
+    stuck on   B   B   -   C    -    A    -    -    C    B
     The 33c came off A.
     Noted for C: 7+33.
     2 of 3 coconuts accepted.
@@ -127,34 +143,52 @@ test "one move finds two ways, and one need leads to another" {
 test "hints settle needs and spares" {
   replay(:hard, 1, """
     > A 9 21 32
+    === hard deal 1 ===
+    stuck on   -   -   A    -    -    -    A    -    A    -    -    -    -    -
     At 811g, A tips the scale: its rate is up from 58c to 62c.
     Noted for A: 9+21+32.
     1 of 4 coconuts accepted.
     > peel A
+    === hard deal 1 ===
+    stuck on   -   -   -    -    -    -    -    -    -    -    -    -    -    -
     At 786g, A is back down from 62c to 58c.
     0 of 4 coconuts accepted.
     > C 4 9 54
+    === hard deal 1 ===
+    stuck on   -   C   C    -    -    -    -    -    -    -    -    -    -    C
     At 826g, C tips the scale: its rate is up from 62c to 67c.
     Noted for C: 4+9+54.
     1 of 4 coconuts accepted.
     > peel C
+    === hard deal 1 ===
+    stuck on   -   -   -    -    -    -    -    -    -    -    -    -    -    -
     At 802g, C is back down from 67c to 62c.
     0 of 4 coconuts accepted.
     > D 54
+    === hard deal 1 ===
+    stuck on   -   -   -    -    -    -    -    -    -    -    -    -    -    D
     At 855g, D tips the scale: its rate is up from 67c to 74c.
     0 of 4 coconuts accepted.
     > hint
     Peel the 54c off D: it's a spare.
     > peel 54
+    === hard deal 1 ===
+    stuck on   -   -   -    -    -    -    -    -    -    -    -    -    -    -
     At 845g, D is back down from 74c to 67c.
     0 of 4 coconuts accepted.
     > B 1
+    === hard deal 1 ===
+    stuck on   B   -   -    -    -    -    -    -    -    -    -    -    -    -
     0 of 4 coconuts accepted.
     > hint
     Peel the 1c off B: A needs it.
     > peel 1
+    === hard deal 1 ===
+    stuck on   -   -   -    -    -    -    -    -    -    -    -    -    -    -
     0 of 4 coconuts accepted.
     > B 13
+    === hard deal 1 ===
+    stuck on   -   -   -    -    B    -    -    -    -    -    -    -    -    -
     0 of 4 coconuts accepted.
     > hint
     Peel the 13c off B: it's a spare.
@@ -187,9 +221,13 @@ test "reveals count as hints, and are refused after the finish" {
       3+26
     B: 1 still to find
     > A 2 12 15
+    === easy deal 1 ===
+    stuck on   A   -    -   -    A    A    -
     At 543g, A tips the scale: its rate is up from 21c to 29c.
     1 of 2 coconuts accepted.
     > B 3 26
+    === easy deal 1 ===
+    stuck on   A   B    -   -    A    A    B
     At 531g, B tips the scale: its rate is up from 21c to 29c.
     Noted for B: 3+26.
     Thump! Every coconut is exact, and off they roll. You took 2 hints.
@@ -265,6 +303,8 @@ test "refused lines leave the notebook alone, and new empties it" {
     > hint
     Save the 26c for A, which needs it.
     > B 1 35
+    === easy deal 3 ===
+    stuck on   B   -    -    -    -    -    B
     Noted for B: 1+35.
     1 of 2 coconuts accepted.
     > notes
@@ -272,11 +312,15 @@ test "refused lines leave the notebook alone, and new empties it" {
     B: 0 still to find; needs 1c, 35c
       1+35
     > new easy 3
+    === easy deal 3 ===
+    stuck on   -   -    -    -    -    -    -
     A fresh row of coconuts rolls in.
     > notes
     A: 1 still to find
     B: 2 still to find
     > B 1 35
+    === easy deal 3 ===
+    stuck on   B   -    -    -    -    -    B
     Noted for B: 1+35.
     1 of 2 coconuts accepted.
     """)

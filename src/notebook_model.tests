@@ -4,6 +4,7 @@ import ./board { Board }
 import ./dealer { Level }
 import ./game { Game }
 import ./plain_rules { all_answers, paying_sets }
+import ./player { say }
 
 const letters: [Str] = ["A", "B", "C", "D"]
 const drawer = -1
@@ -100,13 +101,6 @@ fn Model.notes(self) -> Text {
   spares = cents(placed(@settled, drawer))
   if spares != "" { lines.push("Spare: {spares}") }
   lines.join("\n")
-}
-
-// The clerk's reply, whether or not the line is refused.
-fn say(edit played: Game, line: Str) -> Text {
-  reply = played.respond(line) catch mistake { return mistake.message }
-  :say(text) = reply else panic("no step quits")
-  text
 }
 
 fn Model.move(edit self, edit played: Game, values: [Int], place: Int) {

@@ -1,28 +1,5 @@
-// Whole games with several commands on a line, as their owner wrote them out. Each board is cut
-// down to its heading and the row that says where the stamps are.
-import ./dealer { Level, Number }
-import ./game { Game }
-
-fn shorten_board(text: Str) -> Text {
-  (heading, some(rest)) = text.cut_text("\nRATES") else return text
-  (_, some(places)) = rest.cut_text("\nstuck on") else panic("a board has a drawer")
-  "{heading.trim_prefix("\n")}\nstuck on{places.replace("\n\n", "\n")}"
-}
-
-// Types each line that follows a "> ", and expects the lines below it as the reply.
-fn replay(level: Level, number: Number, transcript: Str) {
-  var played = Game(level, number)
-  for turn in "\n{transcript}".split_text("\n> ").list()[1..] {
-    (line, some(expected)) = turn.cut('\n') else panic("each line has a reply")
-    reply = played.respond(line) catch mistake { game.Reply.say(mistake.message) }
-    text = match reply {
-      :say(said) => said
-      :goodbye(last_words) => "{last_words else ""}\n(the game ends)"
-    }
-
-    expect shorten_board(text) == expected
-  }
-}
+// Whole games with several commands on a line, as their owner wrote them out.
+import ./player { replay }
 
 test "another way is tried, and the notes read, on one line" {
   replay(:easy, 3, """
