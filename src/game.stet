@@ -33,12 +33,12 @@ const commands = """
 pub type Reply = say(Text) | goodbye(last_words: Text?)
 
 pub type Game {
-  level: Level,
-  number: Number,
-  deal: Deal,
-  board: Board,
-  notebook: Notebook,
-  hints_taken: Int = 0,
+  pub readonly level: Level,
+  pub readonly number: Number,
+  pub readonly deal: Deal,
+  pub readonly board: Board,
+  pub readonly notebook: Notebook,
+  pub readonly hints_taken: Int = 0,
 }
   // Until the next deal, the player keeps the stamps, coconuts and rates that were dealt.
   claim is_same_puzzle(@board, @deal.start)

@@ -1,4 +1,5 @@
 import ./player { remark, say, type_lines }
+import ./random_commands { RandomCommand, RandomMove, scramble, spell }
 import ./sample
 import ./solver
 
@@ -330,28 +331,14 @@ test "a spare is hinted off whichever coconut has it" {
   expect remark(edit game, "hint") == "Peel the 5c off B: it's a spare."
 }
 
-type Move = stick(coconut: u8, stamp: u8) | peel(stamp: u8)
-
-fn Game.play(edit self, moves: [Move]) {
-  values = @board.pieces.map(piece => piece.stamp.value)
-  for move in moves {
-    _ = say(edit self, match move {
-      :stick(coconut, stamp) => {
-        "{view.letter(Int(coconut) % @board.coconuts.size)} {values[Int(stamp) % values.size]}"
-      }
-      :peel(stamp) => "peel {values[Int(stamp) % values.size]}"
-    })
-  }
-}
-
 test "after any moves, what the hints say is true, and doing it finishes the deal" (
   level: Level,
   number: u8,
-  moves: List<Move>,
+  moves: List<RandomMove>,
 ) {
   set_time_limit(120s)
   var game = Game(level, number)
-  game.play(moves)
+  scramble(edit game, moves)
 
   // At worst, each stamp comes off once and goes on once.
   for _ in 0..2 * game.board.pieces.size {
@@ -397,11 +384,11 @@ test "whatever a fresh deal gives as an example is obeyed" {
 
 test "after any moves, whatever a complaint gives as an example is obeyed" (
   number: u8,
-  moves: List<Move>,
+  moves: List<RandomMove>,
 ) {
   set_time_limit(120s)
   var game = Game(:normal, number)
-  game.play(moves)
+  scramble(edit game, moves)
   if not game.board.is_finished() { try_complaints(game) }
 }
 
@@ -478,44 +465,6 @@ test "a peel never takes a stamp off one coconut when it's said to be on another
   }
 }
 
-// Random sticks seldom pay exactly, so `pay` sticks what a coconut has in the answer.
-type Part =
-  | pay(coconut: u8)
-  | stick(coconut: u8, stamp: u8)
-  | peel(coconut: u8)
-  | ask(coconut: u8)
-  | new(number: u8)
-  | hint
-  | notes
-  | look
-  | help
-  | blank
-  | mistyped
-  | quit
-
-fn Game.letter(self, coconut: u8) -> Text { view.letter(Int(coconut) % @board.coconuts.size) }
-
-fn Game.spell(self, part: Part) -> Text {
-  values = @board.pieces.map(piece => "{piece.stamp.value}")
-  match part {
-    :pay(coconut) => {
-      load = @deal.answer.stamps_on(Int(coconut) % @board.coconuts.size)
-      "{@letter(coconut)} {load.map(stamp => values[stamp]).join(" ")}"
-    }
-    :stick(coconut, stamp) => " {@letter(coconut)} {values[Int(stamp) % values.size]} "
-    :peel(coconut) => "peel {@letter(coconut)}"
-    :ask(coconut) => "reveal {@letter(coconut)}"
-    :new(number) => "new easy {number}"
-    :hint => "hint"
-    :notes => "notes"
-    :look => "look"
-    :help => "help"
-    :blank => " "
-    :mistyped => "dance"
-    :quit => "quit"
-  }
-}
-
 // Cuts up the replies to separate lines, and puts them together by the rules in NOTES.md.
 fn merged(replies: [Text]) -> Text {
   var above = "", board = "", lines = List<Str>()
@@ -554,10 +503,10 @@ fn refusal(replies: [Text], complaint: Str, has_moved: Bool) -> Text {
 
 // Types the parts on separate lines, and after each, compares that with the whole line so far. A
 // part that ends the line early is tried with more after it, and then dropped.
-fn compare_with_separate_lines(start: Game, parts: [Part]) {
+fn compare_with_separate_lines(start: Game, parts: [RandomCommand]) {
   var apart = copy start, line = "", replies = List<Text>(), has_moved = false
   for part in parts {
-    typed = apart.spell(part)
+    typed = spell(apart, part)
     if part is :blank {
       line.add("{typed};")
       continue
@@ -573,7 +522,7 @@ fn compare_with_separate_lines(start: Game, parts: [Part]) {
 
     if alone is :say(said) {
       replies.push(said)
-      if part is :pay(_) | :stick(_, _) | :peel(_) { has_moved = true }
+      if part is :pay(_) | :stick(_, _) | :peel_stamp(_) | :peel_coconut(_) { has_moved = true }
       line.add("{typed};")
       expect together.respond(line) == :say(merged(replies))
     } else {
@@ -588,18 +537,27 @@ fn compare_with_separate_lines(start: Game, parts: [Part]) {
 test "a line does what its commands do on separate lines, or if one is refused, nothing" (
   level: Level,
   number: u8,
-  moves: List<Move>,
-  parts: List<Part>,
+  moves: List<RandomMove>,
+  parts: List<RandomCommand>,
 ) {
   set_time_limit(120s)
   var game = Game(level, number)
-  game.play(moves)
+  scramble(edit game, moves)
   compare_with_separate_lines(game, parts)
 }
 
 test "any four commands, even ones that finish the deal, do on one line what they do apart" {
   set_time_limit(120s)
-  choices: List<Part> = [:pay(0), :pay(1), :peel(0), :ask(1), :hint, :look, :new(3), :quit]
+  choices: List<RandomCommand> = [
+    :pay(0),
+    :pay(1),
+    :peel_coconut(0),
+    :reveal_way(1),
+    :hint,
+    :look,
+    :new(3),
+    :quit,
+  ]
   parts = List.filled_by(4, _ => choices[each(0..choices.size)])
   compare_with_separate_lines(sample_game(), parts)
 }
@@ -608,17 +566,26 @@ test "after the finish, any three commands and a reveal do on one line what they
   set_time_limit(120s)
   var game = Game(:easy, 3)
   _ = say(edit game, "A 8 14 26; B 1 35")
-  choices: List<Part> = [:pay(0), :pay(1), :peel(0), :hint, :look, :blank, :mistyped, :new(3)]
+  choices: List<RandomCommand> = [
+    :pay(0),
+    :pay(1),
+    :peel_coconut(0),
+    :hint,
+    :look,
+    :blank,
+    :mistyped,
+    :new(3),
+  ]
   parts = List.filled_by(3, _ => choices[each(0..choices.size)])
-  compare_with_separate_lines(game, parts + [:ask(1)])
+  compare_with_separate_lines(game, parts + [:reveal_way(1)])
 }
 
 // Types the parts on lines of their own, and returns as one line those that were obeyed.
-fn Game.obeyed_line(edit self, parts: [Part]) -> Text {
+fn obeyed_line(edit game: Game, parts: [RandomCommand]) -> Text {
   var line = ""
   for part in parts {
-    typed = @spell(part)
-    reply = @respond(typed) catch _ { continue }
+    typed = spell(game, part)
+    reply = game.respond(typed) catch _ { continue }
     if reply is :say(_) { line.add("{typed};") }
   }
 
@@ -628,13 +595,13 @@ fn Game.obeyed_line(edit self, parts: [Part]) -> Text {
 test "a new deal's board, and all that's below it, owe nothing to the deals before it" (
   level: Level,
   number: u8,
-  earlier: List<Part>,
-  later: List<Part>,
+  earlier: List<RandomCommand>,
+  later: List<RandomCommand>,
 ) {
   set_time_limit(120s)
   var game = Game(level, number), rehearsal = copy game
-  old_commands = rehearsal.obeyed_line(earlier)
-  new_commands = rehearsal.obeyed_line([Part.new(number)] + later)
+  old_commands = obeyed_line(edit rehearsal, earlier)
+  new_commands = obeyed_line(edit rehearsal, [RandomCommand.new(number)] + later)
 
   var stranger = sample_game()
   expect stranger.respond(new_commands) is :say(alone)
