@@ -34,110 +34,6 @@ test "peeling can bring the price back down" {
     == "At 599g, A is back down from 27c to 20c.\n0 of 2 coconuts accepted."
 }
 
-test "a way is noted once, whether a stick or a peel finds it" {
-  var game = Game(:normal, 1)
-  expect remark(edit game, "A 23 6 7")
-    .ends_with("\nNoted for A: 6+7+23.\n1 of 3 coconuts accepted.")
-  expect remark(edit game, "peel 6").ends_with("\nNoted for A: 7+23.\n1 of 3 coconuts accepted.")
-  expect remark(edit game, "A 6").ends_with("up from 30c to 36c.\n1 of 3 coconuts accepted.")
-}
-
-test "a move notes every coconut that it leaves accepted, in the coconuts' order" {
-  var game = Game(:normal, 2)
-  type_lines(edit game, ["A 24 33 4", "B 1 52"])
-  expect remark(edit game, "B 4")
-    == "The 4c came off A.\nNoted for A: 24+33.\nNoted for B: 1+4+52.\n2 of 3 coconuts accepted."
-}
-
-test "notes lists the found ways in order, even after the finish, and new empties it" {
-  var game = Game(:easy, 1)
-  type_lines(edit game, ["A 3 26", "peel A", "A 2 12 15"])
-  expect game.respond("notes") == :say("A: 0 still to find\n  2+12+15\n  3+26\nB: 1 still to find")
-  expect remark(edit game, "B 3 26").contains("You took no hints.")
-  expect remark(edit game, "notes").contains("\nB: 0 still to find")
-  _ = say(edit game, "new easy 1")
-  expect remark(edit game, "notes") == "A: 2 still to find\nB: 1 still to find"
-}
-
-test "hints settle their stamps, which cross off ways whether they're found or not" {
-  var game = Game(:hard, 1)
-  type_lines(edit game, ["A 9 21 32", "peel A", "C 4 9 54", "peel C", "D 54", "hint", "peel 54"])
-
-  type_lines(edit game, ["B 1", "hint", "hint", "peel 1", "B 13", "hint"])
-  expect remark(edit game, "notes") == """
-    A: 3 still to find; needs 1c
-      9+21+32 (no: it lacks the 1c)
-    B: 4 still to find
-    C: 3 still to find
-      4+9+54 (no: the 54c is a spare)
-    D: 2 still to find
-    Spare: 13c, 54c
-    """
-}
-
-test "a settled stamp can be stuck anywhere, and a way that's crossed off is still noted" {
-  var game = Game(:easy, 3)
-  expect remark(edit game, "hint") == "Save the 26c for A, which needs it."
-  expect remark(edit game, "B 10 26") == "Noted for B: 10+26.\n1 of 2 coconuts accepted."
-  expect remark(edit game, "notes")
-    == "A: 1 still to find; needs 26c\nB: 1 still to find\n  10+26 (no: A needs the 26c)"
-}
-
-test "finding a coconut's last way settles what its ways share, and that can settle more" {
-  var game = Game(:normal, 2)
-  type_lines(edit game, ["A 24 33", "B 1 4 52"])
-  expect remark(edit game, "notes")
-    == "A: 6 still to find\n  24+33\nB: 1 still to find\n  1+4+52\nC: 1 still to find"
-  _ = say(edit game, "C 7 33")
-  expect remark(edit game, "notes") == """
-    A: 1 still to find
-      24+33 (no: C needs the 33c)
-    B: 0 still to find; needs 1c, 4c, 52c
-      1+4+52
-    C: 0 still to find; needs 7c, 33c
-      7+33
-    """
-}
-
-test "a hint that crosses off a coconut's last unfound way settles its needs" {
-  var game = Game(:easy, 3)
-  type_lines(edit game, ["B 1 35", "hint"])
-  expect remark(edit game, "notes")
-    == "A: 1 still to find; needs 26c\nB: 0 still to find; needs 1c, 35c\n  1+35"
-}
-
-test "the reason for crossing off a way is the stamp that was settled earliest" {
-  // The 10+26 also lacks the 1c, but B needs that only because A needs the 26c.
-  var game = Game(:easy, 3)
-  type_lines(edit game, ["B 10 26", "peel B", "B 1 35", "A 8 14 26"])
-  expect remark(edit game, "notes")
-    .ends_with("needs 1c, 35c\n  1+35\n  10+26 (no: A needs the 26c)")
-}
-
-test "reveal finds a way, moves nothing, and counts as a hint only if it finds one" {
-  var game = Game(:easy, 1)
-  expect game.respond("reveal A") == :say("2+12+15 pays for A, but may not be the answer.")
-  expect game.respond("reveal A") == :say("3+26 pays for A, but may not be the answer.")
-  expect game.board == game.deal.start
-
-  before = copy game
-  expect game.respond("reveal A") == :say("There's nothing left to find for A.")
-  expect game == before
-  expect not remark(edit game, "A 2 12 15").contains("Noted")
-  expect remark(edit game, "B 3 26").contains("You took 2 hints.")
-}
-
-test "reveal can settle a stamp, and passes over ways that are found or crossed off" {
-  var game = Game(:easy, 3)
-  _ = say(edit game, "B 1 35")
-  expect remark(edit game, "reveal B").starts_with("10+26 pays for B")
-
-  game = Game(:easy, 3)
-  type_lines(edit game, ["reveal A", "reveal B"])
-  expect remark(edit game, "reveal B") == "There's nothing left to find for B."
-  expect remark(edit game, "notes").ends_with("B: 0 still to find; needs 1c, 35c\n  1+35")
-}
-
 test "commands on one line see what the ones before did, and share the last board" {
   var game = sample_game()
   reply = game.respond("a 8 12; notes; peel a; b 19")

@@ -1,5 +1,7 @@
-// Whole games with the notebook, as its owner wrote them out.
-import ./player { replay }
+// The notebook in worked games: finding ways, settling stamps, `notes` and `reveal`. Random games
+// are in notebook_model.tests.
+import ./game { Game }
+import ./player { remark, replay, say, type_lines }
 
 test "a dead end is crossed off once another coconut needs its stamp" {
   replay(:easy, 3, """
@@ -46,7 +48,7 @@ test "a dead end is crossed off once another coconut needs its stamp" {
     """)
 }
 
-test "a peel finds a way, and one need crosses off ways of two coconuts" {
+test "a stick or a peel finds a way just once, and one need crosses off ways of two coconuts" {
   replay(:normal, 1, """
     > A 6 7 23
     === normal deal 1 ===
@@ -140,7 +142,7 @@ test "one move finds two ways, and one need leads to another" {
     """)
 }
 
-test "hints settle needs and spares" {
+test "hints settle needs and spares, which cross off ways whether they're found or not" {
   replay(:hard, 1, """
     > A 9 21 32
     === hard deal 1 ===
@@ -180,6 +182,8 @@ test "hints settle needs and spares" {
     === hard deal 1 ===
     stuck on   B   -   -    -    -    -    -    -    -    -    -    -    -    -
     0 of 4 coconuts accepted.
+    > hint
+    Peel the 1c off B: A needs it.
     > hint
     Peel the 1c off B: A needs it.
     > peel 1
@@ -324,4 +328,58 @@ test "refused lines leave the notebook alone, and new empties it" {
     Noted for B: 1+35.
     1 of 2 coconuts accepted.
     """)
+}
+
+test "notes lists the found ways in order, even after the finish, and new empties it" {
+  var game = Game(:easy, 1)
+  type_lines(edit game, ["A 3 26", "peel A", "A 2 12 15"])
+  expect say(edit game, "notes") == "A: 0 still to find\n  2+12+15\n  3+26\nB: 1 still to find"
+  expect remark(edit game, "B 3 26").contains("You took no hints.")
+  expect remark(edit game, "notes").contains("\nB: 0 still to find")
+  _ = say(edit game, "new easy 1")
+  expect remark(edit game, "notes") == "A: 2 still to find\nB: 1 still to find"
+}
+
+test "a settled stamp can be stuck anywhere, and a way that's crossed off is still noted" {
+  var game = Game(:easy, 3)
+  expect remark(edit game, "hint") == "Save the 26c for A, which needs it."
+  expect remark(edit game, "B 10 26") == "Noted for B: 10+26.\n1 of 2 coconuts accepted."
+  expect remark(edit game, "notes")
+    == "A: 1 still to find; needs 26c\nB: 1 still to find\n  10+26 (no: A needs the 26c)"
+}
+
+test "a hint that crosses off a coconut's last unfound way settles its needs" {
+  var game = Game(:easy, 3)
+  type_lines(edit game, ["B 1 35", "hint"])
+  expect remark(edit game, "notes")
+    == "A: 1 still to find; needs 26c\nB: 0 still to find; needs 1c, 35c\n  1+35"
+}
+
+test "the reason for crossing off a way is the stamp that was settled earliest" {
+  // The 10+26 also lacks the 1c, but B needs that only because A needs the 26c.
+  var game = Game(:easy, 3)
+  type_lines(edit game, ["B 10 26", "peel B", "B 1 35", "A 8 14 26"])
+  expect remark(edit game, "notes")
+    .ends_with("needs 1c, 35c\n  1+35\n  10+26 (no: A needs the 26c)")
+}
+
+test "reveal can settle a stamp, and passes over ways that are found or crossed off" {
+  var game = Game(:easy, 3)
+  _ = say(edit game, "B 1 35")
+  expect remark(edit game, "reveal B").starts_with("10+26 pays for B")
+
+  game = Game(:easy, 3)
+  type_lines(edit game, ["reveal A", "reveal B"])
+  expect remark(edit game, "reveal B") == "There's nothing left to find for B."
+  expect remark(edit game, "notes").ends_with("B: 0 still to find; needs 1c, 35c\n  1+35")
+}
+
+test "reveal moves nothing, and changes nothing if there's no way to find" {
+  var game = Game(:easy, 1)
+  type_lines(edit game, ["reveal A", "reveal A"])
+  expect game.board == game.deal.start
+
+  before = copy game
+  expect say(edit game, "reveal A") == "There's nothing left to find for A."
+  expect game == before
 }
