@@ -3,7 +3,8 @@ import ./random_commands { RandomCommand, RandomMove, scramble, spell }
 import ./sample
 import ./solver
 
-fn sample_game() -> Game {
+// The puzzle of sample.tests, as a game. Only this module can make one that wasn't dealt.
+pub fn sample_game() -> Game {
   board = sample.board()
   solution = solver.solve(board) else panic("the sample has one answer")
   dealt = Deal.checked(board, solution) else panic("the sample's answer is right")
@@ -24,14 +25,6 @@ test "a deal is played to its end, by way of a dead end" {
     == "These coconuts are already in the post. Type new for more."
   expect remark(edit game, "peel 12 off a and 8 off b").starts_with("Peel stamps off one coconut")
   expect remark(edit game, "quit") == "(the game ends)"
-}
-
-test "peeling can bring the price back down" {
-  var game = sample_game()
-  _ = say(edit game, "a 5 15")
-  expect remark(edit game, "a 5") == "The 5c was already on A.\n0 of 2 coconuts accepted."
-  expect remark(edit game, "peel 5")
-    == "At 599g, A is back down from 27c to 20c.\n0 of 2 coconuts accepted."
 }
 
 test "commands on one line see what the ones before did, and share the last board" {
@@ -117,16 +110,6 @@ test "h is help, and costs no hint" {
   expect game.respond("h") == :say(help)
 }
 
-test "stamps that don't all fit are all refused" {
-  var game = sample_game()
-  expect remark(edit game, "a 19") == "No room on A: a stamp of size 5 won't fit patches of 4, 3."
-  _ = say(edit game, "b 12")
-  before = copy game.board
-  expect remark(edit game, "b 5 19")
-    == "No room on B: stamps of size 2, 3, 5 won't fit patches of 5, 2."
-  expect game.board == before
-}
-
 test "notes, look and help change nothing, and a hint only counts itself and is noted" {
   var game = sample_game()
   _ = say(edit game, "a 5 8")
@@ -141,18 +124,6 @@ test "notes, look and help change nothing, and a hint only counts itself and is 
   var notebook = copy before.notebook
   notebook.note_hint(Settled { stamp: 1, needed_by: 1 })
   expect game == Game { ..before, hints_taken: 1, notebook }
-}
-
-test "a hint puts a stamp that another coconut needs before a spare, and the drawer last" {
-  var game = sample_game()
-  _ = say(edit game, "a 5 8")
-  expect remark(edit game, "hint") == "Peel the 8c off A: B needs it."
-  _ = say(edit game, "peel 8")
-  expect remark(edit game, "hint") == "Peel the 5c off A: it's a spare."
-  _ = say(edit game, "peel 5")
-  expect remark(edit game, "hint") == "Save the 19c for B, which needs it."
-  _ = say(edit game, "b 19 8")
-  expect remark(edit game, "a 12 15").contains("You took 3 hints.")
 }
 
 test "a new deal starts afresh, and keeps the level unless it's given one" {
@@ -179,80 +150,6 @@ test "the example of a move fits once the mistyped line is taken back" {
   complaint = "Name one coconut and its stamps, as in: A 12"
   expect remark(edit game, "stick") == complaint
   expect remark(edit game, each("peel a; stick", "new hard 7; stick")) == "{told_at(2)}{complaint}"
-}
-
-test "one hint is counted in the singular" {
-  var game = sample_game()
-  type_lines(edit game, ["hint", "a 12 15"])
-  expect remark(edit game, "b 8 19").contains("You took 1 hint.")
-}
-
-test "remarks name the right coconut, and count all that are accepted" {
-  var game = Game(:hard, 1 << 40)
-  expect game.opening().starts_with("\n=== hard deal 1099511627776 ===\n")
-  for coconut, letter in ["A", "B", "C"] {
-    load = game.deal.answer.stamps_on(coconut).map(i => "{game.board.pieces[i].stamp.value}")
-    expect remark(edit game, "{letter} {load.join(" ")}")
-      .ends_with("{coconut + 1} of 4 coconuts accepted.")
-    expect remark(edit game, "{letter} {load[0]}")
-      .starts_with("The {load[0]}c was already on {letter}.")
-  }
-
-  smallest = game.deal.answer.pieces
-      .filter(piece => piece.holder() == 2)
-      .min_by(piece => piece.stamp.size)
-    else panic("C has stamps")
-  value = smallest.stamp.value
-  expect remark(edit game, "D {value}").starts_with("The {value}c came off C.")
-}
-
-// Every hint that would be true just now, in the clerk's words.
-fn true_hints(game: Game) -> List<Text> {
-  letters = ["A", "B", "C", "D"]
-  game.board.stamps().filter_map(i => {
-    stamp = "{game.board.pieces[i].stamp.value}c"
-    match (game.board.pieces[i].spot?.coconut, game.deal.answer.pieces[i].spot?.coconut) {
-      (some(has), some(needs)) if has != needs =>
-        "Peel the {stamp} off {letters[has]}: {letters[needs]} needs it."
-      (some(has), none) => "Peel the {stamp} off {letters[has]}: it's a spare."
-      (none, some(needs)) => "Save the {stamp} for {letters[needs]}, which needs it."
-      else => none
-    }
-  })
-}
-
-test "a spare is hinted off whichever coconut has it" {
-  var game = sample_game()
-  _ = say(edit game, "b 5")
-  expect remark(edit game, "hint") == "Peel the 5c off B: it's a spare."
-}
-
-test "after any moves, what the hints say is true, and doing it finishes the deal" (
-  level: Level,
-  number: u8,
-  moves: List<RandomMove>,
-) {
-  set_time_limit(120s)
-  var game = Game(level, number)
-  scramble(edit game, moves)
-
-  // At worst, each stamp comes off once and goes on once.
-  for _ in 0..2 * game.board.pieces.size {
-    if game.board.is_finished() { break }
-    hint = remark(edit game, "hint")
-    expect true_hints(game).has(hint)
-
-    before = copy game.board
-    _ = say(edit game, match hint.replace(",", "").words().list()[..] {
-      ["Peel", "the", stamp, ..] => "peel {stamp}"
-      ["Save", "the", stamp, "for", coconut, ..] => "{coconut} {stamp}"
-      else => panic("an unknown hint: {hint}")
-    })
-
-    expect game.board != before
-  }
-
-  expect game.board.is_finished()
 }
 
 // Types the example that some text gives, in a copy of the game, and fails if that's refused.
@@ -286,79 +183,6 @@ test "after any moves, whatever a complaint gives as an example is obeyed" (
   var game = Game(:normal, number)
   scramble(edit game, moves)
   if not game.board.is_finished() { try_complaints(game) }
-}
-
-// Every line of up to four of these words.
-fn short_lines() -> List<Text> {
-  words = ["stick", "peel", "a", "b", "5", "8", "19", "on", "onto", "to", "off", "from"]
-  var lines: List<Text> = [""]
-  for _ in 0..4 {
-    lines = [""] + lines.flat_map(line => words.map(word => "{line} {word}"))
-  }
-
-  lines
-}
-
-// Whether what happened to the stamps is what a person would mean by these words.
-fn is_as_asked(words: [Str], before: Board, after: Board) -> Bool {
-  letters = ["a", "b"]
-  before.stamps().all(i => {
-    (was, now) = (before.pieces[i].holder(), after.pieces[i].holder())
-    is_named = words.has("{before.pieces[i].stamp.value}")
-    if was == now { return true }
-    if now is some(coconut) {
-      return is_named
-        and words.has(letters[coconut])
-        and not words.any(word => word is "peel" | "off" | "from")
-    }
-
-    (is_named or (was is some(coconut) and words.has(letters[coconut])))
-      and not words.any(word => word is "stick" | "onto" | "to")
-  })
-}
-
-// Whether each stamp and each coconut that these words name had a part in what happened.
-fn is_all_used(words: [Str], before: Board, after: Board) -> Bool {
-  named = before.stamps().filter(i => words.has("{before.pieces[i].stamp.value}"))
-  coconuts = words.filter_map(word => ["a", "b"].find(word))
-  if words.has("peel") {
-    return named.all(i => after.pieces[i].spot is none)
-      and coconuts.all(coconut => after.paid(coconut) < before.paid(coconut))
-  }
-
-  named.is_empty() == coconuts.is_empty()
-    and coconuts.all(coconut => named.all(i => after.pieces[i].holder() == coconut))
-}
-
-test "a line that's obeyed does all that its words say, and nothing else" {
-  set_time_limit(120s)
-  var start = sample_game()
-  type_lines(edit start, ["a 8 12", "b 19"])
-
-  misread = short_lines().filter(line => {
-    var game = copy start
-    _ = game.respond(line) catch _ { return false }
-    words = line.words().list()
-    not (is_as_asked(words, start.board, game.board)
-      and is_all_used(words, start.board, game.board))
-  })
-
-  expect misread.first_items(3) == []
-}
-
-test "a peel never takes a stamp off one coconut when it's said to be on another" {
-  var start = Game(:normal, 1)
-  _ = say(edit start, "A 5 14; B 6; C 7")
-  pairs = List.filled_by(each(1..=3), _ => (each(0..3), each(0..3)))
-  said = pairs.map(((stamp, coconut)) => {
-    "{start.board.pieces[stamp].stamp.value} off {view.letter(coconut)}"
-  })
-
-  var game = copy start
-  _ = say(edit game, "peel {said.join(" and ")}")
-  for (stamp, coconut) in pairs {
-    if start.board.pieces[stamp].holder() != coconut { expect game == start }
-  }
 }
 
 // Cuts up the replies to separate lines, and puts them together by the rules in NOTES.md.

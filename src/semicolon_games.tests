@@ -226,66 +226,3 @@ test "everything before a line's last new comes above the board" {
     Save the 26c for B, which needs it.
     """)
 }
-
-test "a peel that names a stamp and two coconuts is refused, even if the pairs are right" {
-  replay(:easy, 3, """
-    > A 8; B 10 26
-    === easy deal 3 ===
-    stuck on   -   A    B    -    -    B    -
-    At 581g, A tips the scale: its rate is up from 40c to 48c.
-    Noted for B: 10+26.
-    1 of 2 coconuts accepted.
-    > peel 8 off B and 26 off A
-    Peel stamps off one coconut at a time, or name just the stamps.
-    > peel 8 off A and 26 off B
-    Peel stamps off one coconut at a time, or name just the stamps.
-    > peel A B 17
-    Peel stamps off one coconut at a time, or name just the stamps.
-    > peel 8 off A and 99 off B
-    There's no 99c stamp.
-    > hint; p A 8 B 26
-    Nothing on that line was done. At command 2, you would have been told:
-    Peel stamps off one coconut at a time, or name just the stamps.
-    > look; notes
-    === easy deal 3 ===
-    stuck on   -   A    B    -    -    B    -
-    1 of 2 coconuts accepted.
-    A: 1 still to find
-    B: 1 still to find
-      10+26
-    """)
-}
-
-test "a peel can name just stamps, just coconuts, or stamps and their one coconut" {
-  replay(:easy, 3, """
-    > A 8; B 10 26
-    === easy deal 3 ===
-    stuck on   -   A    B    -    -    B    -
-    At 581g, A tips the scale: its rate is up from 40c to 48c.
-    Noted for B: 10+26.
-    1 of 2 coconuts accepted.
-    > peel 8 26
-    === easy deal 3 ===
-    stuck on   -   -    B    -    -    -    -
-    At 575g, A is back down from 48c to 40c.
-    0 of 2 coconuts accepted.
-    > A 8; B 26
-    === easy deal 3 ===
-    stuck on   -   A    B    -    -    B    -
-    At 581g, A tips the scale: its rate is up from 40c to 48c.
-    1 of 2 coconuts accepted.
-    > peel 10 off B and 26 off B
-    === easy deal 3 ===
-    stuck on   -   A    -    -    -    -    -
-    0 of 2 coconuts accepted.
-    > B 1
-    === easy deal 3 ===
-    stuck on   B   A    -    -    -    -    -
-    0 of 2 coconuts accepted.
-    > peel A B
-    === easy deal 3 ===
-    stuck on   -   -    -    -    -    -    -
-    At 575g, A is back down from 48c to 40c.
-    0 of 2 coconuts accepted.
-    """)
-}
