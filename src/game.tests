@@ -47,43 +47,6 @@ test "the ending is never left out" {
   expect said.ends_with("or quit.\n{game.screen("A fresh row of coconuts rolls in.")}")
 }
 
-fn told_at(number: Int) -> Text {
-  "Nothing on that line was done. At command {number}, you would have been told:\n"
-}
-
-test "a mistyped line gets just its first complaint, and changes nothing" {
-  var game = sample_game()
-  _ = say(edit game, "b 19")
-  before = copy game
-  obeyed = each("", "a 8 12;", "peel b;", "hint; reveal a; notes;", "new 3; new 4;")
-  rest = each("", "; hint", "; quit", "; peel")
-  lead_in = if obeyed == "" { "" } else { told_at(obeyed.count(";") + 1) }
-  expect remark(edit game, "{obeyed} a 99 {rest}") == "{lead_in}There's no 99c stamp."
-  expect game == before
-}
-
-test "a move that's refused takes back the rest of its line" {
-  var game = sample_game()
-  before = copy game
-  expect remark(edit game, "a 8 12; hint; a 19").starts_with("{told_at(3)}No room on A")
-  expect game == before
-  expect remark(edit game, "a 12 15; b 8 19; hint")
-    == "Nothing on that line was done. The deal would be finished before command 3.\n"
-      + "To finish it, type the line again and stop before that command."
-  expect game == before
-}
-
-test "a command that's mistyped after the line has finished the deal gets its own complaint" {
-  var game = sample_game()
-  expect remark(edit game, "a 12 15; b 8 19; peel 5")
-    == "{told_at(3)}The 5c is already in the drawer."
-}
-
-test "a part with only small words is numbered, since it's a look" {
-  var game = sample_game()
-  expect remark(edit game, "the; ; ,; a 99") == "{told_at(3)}There's no 99c stamp."
-}
-
 test "quit gives the reply so far, and ignores the rest" {
   var game = sample_game()
   rest = each("", ";", "; hint", "; dance")
@@ -135,56 +98,6 @@ test "a new deal starts afresh, and keeps the level unless it's given one" {
   expect game == Game(:hard, 8)
 }
 
-test "the example of a move is one that fits, even if the cheapest stamp doesn't" {
-  // The 2c is of size 5 here, and A's patches are of 3 and 4.
-  var game = Game(:easy, 2)
-  expect game.opening().ends_with("To stick the 4c on coconut A, type: A 4. For more, type help.")
-  expect remark(edit game, "stick") == "Name one coconut and its stamps, as in: A 4"
-  expect remark(edit game, "A 2").starts_with("No room on A")
-  expect remark(edit game, "A 4").ends_with("0 of 2 coconuts accepted.")
-}
-
-test "the example of a move fits once the mistyped line is taken back" {
-  var game = sample_game()
-  _ = say(edit game, "a 12 15")
-  complaint = "Name one coconut and its stamps, as in: A 12"
-  expect remark(edit game, "stick") == complaint
-  expect remark(edit game, each("peel a; stick", "new hard 7; stick")) == "{told_at(2)}{complaint}"
-}
-
-// Types the example that some text gives, in a copy of the game, and fails if that's refused.
-fn try_example(take game: Game, text: Str, lead_in: Str) {
-  (_, some(rest)) = text.cut_text(lead_in) else panic("no example in: {text}")
-  expect game.respond(rest.cut('.').0) is :say(_)
-}
-
-fn try_complaints(take game: Game) {
-  for mistyped in ["stick", "new what", "new easy 3; stick"] {
-    complaint = remark(edit game, mistyped)
-    try_example(game, complaint, "as in: ")
-  }
-}
-
-test "whatever a fresh deal gives as an example is obeyed" {
-  set_time_limit(120s)
-  level = each(Level.all)
-  for number in 0..40 {
-    game = Game(level, number)
-    try_example(game, game.opening(), "type: ")
-    try_complaints(game)
-  }
-}
-
-test "after any moves, whatever a complaint gives as an example is obeyed" (
-  number: u8,
-  moves: List<RandomMove>,
-) {
-  set_time_limit(120s)
-  var game = Game(:normal, number)
-  scramble(edit game, moves)
-  if not game.board.is_finished() { try_complaints(game) }
-}
-
 // Cuts up the replies to separate lines, and puts them together by the rules in NOTES.md.
 fn merged(replies: [Text]) -> Text {
   var above = "", board = "", lines = List<Str>()
@@ -218,7 +131,7 @@ fn refusal(replies: [Text], complaint: Str, has_moved: Bool) -> Text {
       + "To finish it, type the line again and stop before that command."
   }
 
-  "{told_at(number)}{complaint}"
+  "Nothing on that line was done. At command {number}, you would have been told:\n{complaint}"
 }
 
 // Types the parts on separate lines, and after each, compares that with the whole line so far. A

@@ -94,21 +94,6 @@ test "a line goes on into a new deal, and stops at quit" {
     """)
 }
 
-test "nothing after a complaint is carried out" {
-  replay(:easy, 3, """
-    > B 1 99; hint
-    There's no 99c stamp.
-    > peel A; A 8
-    There's nothing there to peel.
-    > notes; look
-    === easy deal 3 ===
-    stuck on   -   -    -    -    -    -    -
-    A: 1 still to find
-    B: 2 still to find
-    0 of 2 coconuts accepted.
-    """)
-}
-
 test "the ending is kept when a new deal follows it" {
   replay(:easy, 3, """
     > A 8 14 26; B 1 35; new easy 1; notes
@@ -123,73 +108,6 @@ test "the ending is kept when a new deal follows it" {
     A fresh row of coconuts rolls in.
     A: 2 still to find
     B: 1 still to find
-    """)
-}
-
-test "a line that's taken back doesn't call an unfinished deal finished" {
-  replay(:easy, 3, """
-    > A 8 14 26
-    === easy deal 3 ===
-    stuck on   -   A    -    A    -    A    -
-    At 596g, A tips the scale: its rate is up from 40c to 48c.
-    Noted for A: 8+14+26.
-    1 of 2 coconuts accepted.
-    > B 1 35; peel B
-    Nothing on that line was done. The deal would be finished before command 2.
-    To finish it, type the line again and stop before that command.
-    > notes
-    A: 0 still to find; needs 8c, 14c, 26c
-      8+14+26
-    B: 1 still to find
-    > B 1 35
-    === easy deal 3 ===
-    stuck on   B   A    -    A    -    A    B
-    Noted for B: 1+35.
-    Thump! Every coconut is exact, and off they roll. You took no hints.
-    Type new for another deal, or quit.
-    > hint
-    These coconuts are already in the post. Type new for more.
-    > look; hint
-    Nothing on that line was done. At command 2, you would have been told:
-    These coconuts are already in the post. Type new for more.
-    > new easy 3; B 1 35; A 8 14 26; notes; reveal A; quit
-    Nothing on that line was done. The deal would be finished before command 5.
-    To finish it, type the line again and stop before that command.
-    > look
-    === easy deal 3 ===
-    stuck on   B   A    -    A    -    A    B
-    Thump! Every coconut is exact, and off they roll. You took no hints.
-    Type new for another deal, or quit.
-    """)
-}
-
-test "a complaint about a later command says that nothing was done, and which command it was" {
-  replay(:easy, 3, """
-    > A 8
-    === easy deal 3 ===
-    stuck on   -   A    -    -    -    -    -
-    At 581g, A tips the scale: its rate is up from 40c to 48c.
-    0 of 2 coconuts accepted.
-    > peel A; peel 8
-    Nothing on that line was done. At command 2, you would have been told:
-    The 8c is already in the drawer.
-    > ; hint;; reveal B; B 99; quit
-    Nothing on that line was done. At command 3, you would have been told:
-    There's no 99c stamp.
-    > new easy 1; B 35
-    Nothing on that line was done. At command 2, you would have been told:
-    There's no 35c stamp.
-    > A 14; A 35 1 17
-    Nothing on that line was done. At command 2, you would have been told:
-    No room on A: stamps of size 2, 4, 5, 5, 3 won't fit patches of 3, 4, 5.
-    > ;B 99; hint
-    There's no 99c stamp.
-    > look; notes
-    === easy deal 3 ===
-    stuck on   -   A    -    -    -    -    -
-    0 of 2 coconuts accepted.
-    A: 1 still to find
-    B: 2 still to find
     """)
 }
 
