@@ -55,7 +55,7 @@ pub fn Game.new(level: Level, number: Number) -> Game {
 }
 
 // The board, with a remark below it, where the player is about to type.
-fn Game.screen(self, remark: Str) -> Text {
+pub fn Game.screen(self, remark: Str) -> Text {
   "\n=== {@level.name} deal {@number} ===\n{view.draw(@board)}\n{remark}"
 }
 

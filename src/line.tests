@@ -1,4 +1,6 @@
-// Whole games with several commands on a line, as their owner wrote them out.
+// Several commands on a line, in worked games. Lines that are refused are in complaint.tests, and
+// random lines in line_model.tests.
+import ./game { sample_game }
 import ./player { replay }
 
 test "another way is tried, and the notes read, on one line" {
@@ -143,4 +145,33 @@ test "everything before a line's last new comes above the board" {
     0 of 2 coconuts accepted.
     Save the 26c for B, which needs it.
     """)
+}
+
+test "commands on one line see what the ones before did, and share the last board" {
+  var game = sample_game()
+  reply = game.respond("a 8 12; notes; peel a; b 19")
+  expect game.board.paid(0) == 0 and game.board.paid(1) == 19
+  expect reply == :say(game.screen("""
+    Noted for A: 8+12.
+    A: 1 still to find
+      8+12
+    B: 1 still to find
+    0 of 2 coconuts accepted.
+    """))
+}
+
+test "the ending is never left out" {
+  var game = sample_game()
+  :say(said) = game.respond("a 12 15; b 8 19; look; new 1") else panic("the line doesn't quit")
+  expect said.count("Thump!") == 2 and not said.contains("accepted")
+  expect said.ends_with("or quit.\n{game.screen("A fresh row of coconuts rolls in.")}")
+}
+
+test "quit gives the reply so far, and ignores the rest" {
+  var game = sample_game()
+  rest = each("", ";", "; hint", "; dance")
+  expect game.respond("quit{rest}") == :goodbye(none)
+  reply = game.respond("b 19; quit{rest}")
+  expect reply == :goodbye(game.screen("0 of 2 coconuts accepted."))
+  expect game.board.paid(1) == 19 and game.hints_taken == 0
 }
