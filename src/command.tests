@@ -106,6 +106,12 @@ test "a stamp is named by its own value and no other" {
   }
 }
 
+test "a stick names each thing once, and its first wrong word gets the complaint" {
+  expect complaint("a a 5") == "Name one coconut and its stamps, as in: A 5"
+  expect complaint(each("a 5 5 dance", "a b 5 5")) == "There's only one 5c stamp."
+  expect complaint("a 5 6 5") == "There's no 6c stamp."
+}
+
 test "peeling takes stamps, coconuts or all" {
   expect parsed("peel 19 8 8") == :peel([4, 1])
   expect parsed("peel 8 off A") == :peel([1])

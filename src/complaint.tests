@@ -8,6 +8,41 @@ fn told_at(number: Int) -> Text {
   "Nothing on that line was done. At command {number}, you would have been told:\n"
 }
 
+test "each kind of mistyped move gets its own complaint" {
+  replay(:easy, 3, """
+    > A 8
+    === easy deal 3 ===
+    stuck on   -   A    -    -    -    -    -
+    At 581g, A tips the scale: its rate is up from 40c to 48c.
+    0 of 2 coconuts accepted.
+    > C 8
+    There's no coconut C. They run from A to B.
+    > B 1 1
+    There's only one 1c stamp.
+    > A B 1
+    Name one coconut and its stamps, as in: A 1
+    > peel
+    Peel what? Name a stamp, a coconut or all.
+    > peel 8 off B
+    The 8c is on A.
+    > peel 10 8 off B
+    The 10c is already in the drawer.
+    > peel all 8
+    I didn't follow that. Type help to see the commands.
+    > 8 off A
+    To take a stamp off, start the line with peel.
+    > peel A onto B
+    Peeled stamps go in the drawer. To move one, stick it on the other coconut.
+    > peel 8 8 A A
+    === easy deal 3 ===
+    stuck on   -   -    -    -    -    -    -
+    At 575g, A is back down from 48c to 40c.
+    0 of 2 coconuts accepted.
+    > peel all
+    There's nothing there to peel.
+    """)
+}
+
 test "a mistyped line gets just its first complaint, and changes nothing" {
   var game = sample_game()
   _ = say(edit game, "b 19")
@@ -138,6 +173,32 @@ test "the example of a move fits once the mistyped line is taken back" {
   complaint = "Name one coconut and its stamps, as in: A 12"
   expect remark(edit game, "stick") == complaint
   expect remark(edit game, each("peel a; stick", "new hard 7; stick")) == "{told_at(2)}{complaint}"
+}
+
+test "the example of a move fits the board that I'm left with, even if A is full" {
+  replay(:easy, 2, """
+    > stick
+    Name one coconut and its stamps, as in: A 4
+    > A 2
+    No room on A: a stamp of size 5 won't fit patches of 3, 4.
+    > A 18 19
+    === easy deal 2 ===
+    stuck on    -   -   -    -    -    A    A
+    0 of 2 coconuts accepted.
+    > stick
+    Name one coconut and its stamps, as in: A 18
+    > peel A; stick
+    Nothing on that line was done. At command 2, you would have been told:
+    Name one coconut and its stamps, as in: A 18
+    > new easy 3; stick
+    Nothing on that line was done. At command 2, you would have been told:
+    Name one coconut and its stamps, as in: A 18
+    > A 18
+    === easy deal 2 ===
+    stuck on    -   -   -    -    -    A    A
+    The 18c was already on A.
+    0 of 2 coconuts accepted.
+    """)
 }
 
 // Types the example that some text gives, in a copy of the game, and fails if that's refused.

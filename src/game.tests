@@ -1,5 +1,5 @@
 // A deal from start to finish, and the commands `new`, `look` and `help`.
-import ./player { remark, say }
+import ./player { remark, replay, say }
 import ./sample
 import ./solver
 
@@ -27,6 +27,38 @@ test "a deal is played to its end, by way of a dead end" {
   expect remark(edit game, "quit") == "(the game ends)"
 }
 
+test "after the finish, a mistake is pointed out before the coconuts being in the post" {
+  replay(:easy, 3, """
+    > hint
+    Save the 26c for A, which needs it.
+    > A 8 14 26; B 1 35; peel 10
+    Nothing on that line was done. At command 3, you would have been told:
+    The 10c is already in the drawer.
+    > A 8+14+26; B 1+35; look
+    === easy deal 3 ===
+    stuck on   B   A    -    A    -    A    B
+    At 596g, A tips the scale: its rate is up from 40c to 48c.
+    Noted for A: 8+14+26.
+    Noted for B: 1+35.
+    Thump! Every coconut is exact, and off they roll. You took 1 hint.
+    Type new for another deal, or quit.
+    Thump! Every coconut is exact, and off they roll. You took 1 hint.
+    Type new for another deal, or quit.
+    > A 17
+    These coconuts are already in the post. Type new for more.
+    > peel all
+    These coconuts are already in the post. Type new for more.
+    > peel 10
+    The 10c is already in the drawer.
+    > peel 8 A B
+    Peel stamps off one coconut at a time, or name just the stamps.
+    > reveal A A
+    Name one coconut to reveal.
+    > hint; new easy 1
+    These coconuts are already in the post. Type new for more.
+    """)
+}
+
 test "a new deal starts afresh, and keeps the level unless it's given one" {
   var game = sample_game()
   _ = say(edit game, "hint")
@@ -34,6 +66,31 @@ test "a new deal starts afresh, and keeps the level unless it's given one" {
   expect game == Game(:hard, 7)
   _ = say(edit game, "new 8")
   expect game == Game(:hard, 8)
+}
+
+test "new takes any number up to the largest, and its words in any order" {
+  replay(:easy, 3, """
+    > new -1
+    New takes easy, normal or hard, and a deal's number, as in: new hard 7
+    > new easy hard
+    New takes easy, normal or hard, and a deal's number, as in: new hard 7
+    > new 9223372036854775808
+    New takes easy, normal or hard, and a deal's number, as in: new hard 7
+    > new 9223372036854775807
+    === easy deal 9223372036854775807 ===
+    stuck on   -    -    -    -    -    -    -
+    A fresh row of coconuts rolls in.
+    > new 2 NORMAL
+    === normal deal 2 ===
+    stuck on   -   -   -   -    -    -    -    -    -    -
+    A fresh row of coconuts rolls in.
+    > new deal 1
+    === normal deal 1 ===
+    stuck on   -   -   -    -    -    -    -    -    -    -
+    A fresh row of coconuts rolls in.
+    > hint
+    Save the 23c for C, which needs it.
+    """)
 }
 
 test "notes, look and help change nothing, and a hint only counts itself and is noted" {

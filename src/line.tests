@@ -175,3 +175,20 @@ test "quit gives the reply so far, and ignores the rest" {
   expect reply == :goodbye(game.screen("0 of 2 coconuts accepted."))
   expect game.board.paid(1) == 19 and game.hints_taken == 0
 }
+
+test "small words and an empty line are looks, and quit has to stand alone" {
+  replay(:easy, 3, """
+    > the; ; ,; A 99
+    Nothing on that line was done. At command 3, you would have been told:
+    There's no 99c stamp.
+    > quit now
+    I didn't follow that. Type help to see the commands.
+    >
+    === easy deal 3 ===
+    stuck on   -   -    -    -    -    -    -
+    0 of 2 coconuts accepted.
+    > hint; q; dance
+    Save the 26c for A, which needs it.
+    (the game ends)
+    """)
+}

@@ -38,6 +38,9 @@ test "a wrong option exits with 2" with scenarios {
     for arguments in ["--level brutal", "--deal -1", "--deal x"] {
       expect run_command(arguments).exit_code == 2
     }
+
+    refused = run_command("--level brutal")
+    expect refused.stdout == "" and refused.stderr.contains("level")
   })
 }
 

@@ -4,6 +4,35 @@ import ./game { Game, sample_game }
 import ./player { remark, replay, say, type_lines }
 import ./view
 
+test "stamps go on however the stick is spelled, and all come off at once" {
+  replay(:easy, 3, """
+    > s a 1
+    === easy deal 3 ===
+    stuck on   A   -    -    -    -    -    -
+    At 582g, A tips the scale: its rate is up from 40c to 48c.
+    0 of 2 coconuts accepted.
+    > put the 35c on A
+    === easy deal 3 ===
+    stuck on   A   -    -    -    -    -    A
+    0 of 2 coconuts accepted.
+    > STICK 8 onto a
+    === easy deal 3 ===
+    stuck on   A   A    -    -    -    -    A
+    0 of 2 coconuts accepted.
+    > 26c, A
+    === easy deal 3 ===
+    stuck on   A   A    -    -    -    A    A
+    0 of 2 coconuts accepted.
+    > p all
+    === easy deal 3 ===
+    stuck on   -   -    -    -    -    -    -
+    At 575g, A is back down from 48c to 40c.
+    0 of 2 coconuts accepted.
+    > exit
+    (the game ends)
+    """)
+}
+
 test "peeling can bring the price back down" {
   var game = sample_game()
   _ = say(edit game, "a 5 15")
