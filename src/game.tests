@@ -99,7 +99,7 @@ test "notes, look and help change nothing, and a hint only counts itself and is 
   _ = say(edit game, "b 19")
   before = copy game
   expect game.respond(each("look", "")) == :say(game.screen("0 of 2 coconuts accepted."))
-  expect game.respond("help") == :say("{rules}\n\n{commands}")
+  expect game.respond("help") == :say("{help.rules}\n\n{help.commands}")
   expect remark(edit game, "notes") == "A: 2 still to find\nB: 1 still to find"
   expect game == before
 
@@ -111,17 +111,17 @@ test "notes, look and help change nothing, and a hint only counts itself and is 
 
 test "help explains notes, reveal and the semicolon" {
   var game = sample_game()
-  help = remark(edit game, "help")
-  expect help.contains("\nnotes ") and help.contains("\nreveal A ")
-  expect help.contains("\npeel A; A 7 ")
+  text = remark(edit game, "help")
+  expect text.contains("\nnotes ") and text.contains("\nreveal A ")
+  expect text.contains("\npeel A; A 7 ")
 }
 
 test "h is help, and costs no hint" {
   var game = Game(:easy, 3)
-  help = "{rules}\n\n{commands}"
-  expect game.respond("h") == :say(help)
-  expect game.respond("H; notes") == :say("{help}\nA: 1 still to find\nB: 2 still to find")
+  text = "{help.rules}\n\n{help.commands}"
+  expect game.respond("h") == :say(text)
+  expect game.respond("H; notes") == :say("{text}\nA: 1 still to find\nB: 2 still to find")
   expect game == Game(:easy, 3)
   expect remark(edit game, "A 8 14 26; B 1 35").contains("You took no hints.")
-  expect game.respond("h") == :say(help)
+  expect game.respond("h") == :say(text)
 }

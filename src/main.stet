@@ -3,6 +3,7 @@ import cli
 import io
 import ./dealer { Level }
 import ./game { Game }
+import ./help
 
 // Make exact postage on a row of bare coconuts, from one drawer of stamps.
 data Options {
@@ -14,7 +15,7 @@ Options is cli.Cli { level as "-l --level", deal as "-d --deal N" }
 
 // Plays until the player quits or the input ends.
 fn play(take current: Game) {
-  Console.print("Stamps on a Coconut\n\n{game.rules}\n{current.opening()}")
+  Console.print("Stamps on a Coconut\n\n{help.rules}\n{current.opening()}")
   var input = io.stdin()
   while input.read_line() is some(line) {
     reply = current.respond(line.utf8_lossy()) catch mistake { game.Reply.say(mistake.message) }
