@@ -134,7 +134,7 @@ fn parse_stick(words: [Str], board: Board) -> Command {
     match parse_target(word, board) {
       :coconut(coconut) => coconuts.push(coconut)
       :stamp(stamp) if stamps.has(stamp) => {
-        fail mistake("There's only one {board.pieces[stamp].stamp.value}c stamp.")
+        fail mistake("There's only one {board.pieces[stamp].stamp.name()} stamp.")
       }
       :stamp(stamp) => stamps.push(stamp)
     }
@@ -186,9 +186,9 @@ fn parse_peel(words: [Str], board: Board) -> Command {
 
   for stamp in stamps {
     piece = board.pieces[stamp]
-    holder = piece.holder() else fail mistake("The {piece.stamp.value}c is already in the drawer.")
+    holder = piece.holder() else fail mistake("The {piece.stamp.name()} is already in the drawer.")
     if not coconuts.is_empty() and not coconuts.has(holder) {
-      fail mistake("The {piece.stamp.value}c is on {view.letter(holder)}.")
+      fail mistake("The {piece.stamp.name()} is on {view.letter(holder)}.")
     }
   }
 

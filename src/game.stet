@@ -190,7 +190,7 @@ fn Game.stick(edit self, coconut: Size, stamps: [Size]) -> Response {
   var remarks = List<Text>()
   for stamp in stamps {
     if before.pieces[stamp].holder() is some(holder) {
-      name = "The {before.pieces[stamp].stamp.value}c"
+      name = "The {before.pieces[stamp].stamp.name()}"
       letter = view.letter(holder)
       remarks.push(
         if holder == coconut {
@@ -252,7 +252,7 @@ fn Game.reveal_way(edit self, coconut: Size) -> Text {
 }
 
 fn describe(hint: Hint, board: Board) -> Text {
-  stamp = "{board.pieces[hint.stamp].stamp.value}c"
+  stamp = board.pieces[hint.stamp].stamp.name()
   match (hint.held_by, hint.needed_by) {
     (some(has), some(needs)) =>
       "Peel the {stamp} off {view.letter(has)}: {view.letter(needs)} needs it."

@@ -28,14 +28,12 @@ pub fn write(notebook: Notebook, board: Board) -> Text {
 
 // How a settled stamp rules out one of this coconut's ways.
 fn reason(known: Settled, coconut: Size, board: Board) -> Text {
-  stamp = name(known.stamp, board)
+  stamp = board.pieces[known.stamp].stamp.name()
   needed_by = known.needed_by else return "the {stamp} is a spare"
   if needed_by == coconut { return "it lacks the {stamp}" }
   "{view.letter(needed_by)} needs the {stamp}"
 }
 
 fn list_stamps(stamps: [Size], board: Board) -> Text {
-  stamps.map(stamp => name(stamp, board)).join(", ")
+  stamps.map(stamp => board.pieces[stamp].stamp.name()).join(", ")
 }
-
-fn name(stamp: Size, board: Board) -> Text { "{board.pieces[stamp].stamp.value}c" }

@@ -9,6 +9,9 @@ pub type Area = Int where 2 <= it <= 6
 // A stamp's weight includes its glue.
 pub data Stamp { value: Cents, size: Area, grams: Grams }
 
+// What the player sees a stamp called, such as "26c".
+pub fn Stamp.name(self) -> Text { "{@value}c" }
+
 // A coconut's weight is what it weighs bare.
 pub data Coconut { grams: Grams, patches: List<Area> }
 

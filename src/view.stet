@@ -27,7 +27,7 @@ fn draw_rates(rates: Rates) -> Text {
 // Every stamp keeps its column, so that the size and weight of one that's stuck can still be read.
 fn draw_drawer(board: Board) -> Text {
   rows = [
-    ["DRAWER"] + board.pieces.map(piece => "{piece.stamp.value}c"),
+    ["DRAWER"] + board.pieces.map(piece => piece.stamp.name()),
     ["size"] + board.pieces.map(piece => "{piece.stamp.size}"),
     ["weight"] + board.pieces.map(piece => "{piece.stamp.grams}g"),
     ["stuck on"] + board.pieces.map(piece => piece.holder().map(c => letter(c)) else "-"),
