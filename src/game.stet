@@ -6,12 +6,13 @@ import ./command { Command, Mistake }
 import ./deal { Deal }
 import ./dealer { Level, Number }
 import ./help
-import ./hints { Hint }
+import ./hints
 import ./notebook { Notebook, Settled, first_missing, has_noted_hint, has_noted_move, has_revealed }
 import ./notebook_view
 import ./reply { Response }
 import ./solver { Way, agrees, is_way }
 import ./view
+import ./wording
 
 pub type Reply = say(Text) | goodbye(last_words: Text?)
 
@@ -42,10 +43,7 @@ pub fn Game.screen(self, remark: Str) -> Text {
   "\n=== {@level.name} deal {@number} ===\n{view.draw(@board)}\n{remark}"
 }
 
-pub fn Game.opening(self) -> Text {
-  example = command.example_stamp(@board)
-  @screen("To stick the {example}c on coconut A, type: A {example}. For more, type help.")
-}
+pub fn Game.opening(self) -> Text { @screen(wording.how_to_start(@board)) }
 
 // Carries out a line's commands from left to right. If one is refused, the whole line is.
 pub fn Game.respond(edit self, line: Str) -> Reply fails Mistake {
@@ -154,7 +152,7 @@ fn Game.obey(edit self, typed: Str) -> Response? fails Mistake {
     :peel(stamps) => @peel(stamps)
     :new(level, number) => {
       self = Game(level else @level, number else dealer.random_number())
-      :new_deal("A fresh row of coconuts rolls in.")
+      :new_deal(wording.fresh_deal)
     }
     :hint => :say(@hint())
     :reveal_way(coconut) => :say(@reveal_way(coconut))
@@ -187,22 +185,8 @@ fn Game.stick(edit self, coconut: Size, stamps: [Size]) -> Response {
     fail Mistake { message: no_room(before, coconut, stamps) }
   }
 
-  var remarks = List<Text>()
-  for stamp in stamps {
-    if before.pieces[stamp].holder() is some(holder) {
-      name = "The {before.pieces[stamp].stamp.name()}"
-      letter = view.letter(holder)
-      remarks.push(
-        if holder == coconut {
-          "{name} was already on {letter}."
-        } else {
-          "{name} came off {letter}."
-        }
-      )
-    }
-  }
-
-  @report(before, remarks)
+  finds = @notebook.note_accepted(@board)
+  @show_progress(wording.origins(before, coconut, stamps) + wording.effects(before, @board, finds))
 }
 
 fn no_room(board: Board, coconut: Size, stamps: [Size]) -> Text {
@@ -221,7 +205,8 @@ fn Game.peel(edit self, stamps: [Size]) -> Response {
   @refuse_if_posted()
   before = copy @board
   @board.peel(stamps)
-  @report(before, [])
+  finds = @notebook.note_accepted(@board)
+  @show_progress(wording.effects(before, @board, finds))
 }
 
 fn Game.hint(edit self) -> Text {
@@ -236,7 +221,7 @@ fn Game.hint(edit self) -> Text {
   hint = hints.next(@deal, @board) else panic("an unfinished deal has a hint")
   @hints_taken += 1
   @notebook.note_hint(Settled { stamp: hint.stamp, needed_by: hint.needed_by })
-  describe(hint, @board)
+  wording.describe_hint(hint, @board)
 }
 
 fn Game.reveal_way(edit self, coconut: Size) -> Text {
@@ -245,57 +230,15 @@ fn Game.reveal_way(edit self, coconut: Size) -> Text {
   claim if succeeds { has_revealed_a_way(self, old self, coconut) }
 
   @refuse_if_posted()
-  letter = view.letter(coconut)
-  way = @notebook.reveal_way(coconut) else return "There's nothing left to find for {letter}."
+  way = @notebook.reveal_way(coconut) else return wording.nothing_to_reveal(coconut)
   @hints_taken += 1
-  "{view.write_way(way, @board)} pays for {letter}, but may not be the answer."
-}
-
-fn describe(hint: Hint, board: Board) -> Text {
-  stamp = board.pieces[hint.stamp].stamp.name()
-  match (hint.held_by, hint.needed_by) {
-    (some(has), some(needs)) =>
-      "Peel the {stamp} off {view.letter(has)}: {view.letter(needs)} needs it."
-    (some(has), none) => "Peel the {stamp} off {view.letter(has)}: it's a spare."
-    (none, some(needs)) => "Save the {stamp} for {view.letter(needs)}, which needs it."
-    (none, none) => panic("a hint asks for a change")
-  }
-}
-
-// Notes the ways that a move has found, and shows the board with those and each price that changed.
-fn Game.report(edit self, before: Board, take remarks: List<Text>) -> Response {
-  claim identical(self, Game { ..old self, notebook: @notebook })
-  claim has_noted_move(@notebook, (old self).notebook, @board)
-
-  for coconut in 0..@board.coconuts.size {
-    (was, now) = (before.owed(coconut), @board.owed(coconut))
-    weighing = "At {@board.weight(coconut)}g, {view.letter(coconut)}"
-    if now > was {
-      remarks.push("{weighing} tips the scale: its rate is up from {was}c to {now}c.")
-    }
-
-    if now < was {
-      remarks.push("{weighing} is back down from {was}c to {now}c.")
-    }
-  }
-
-  for find in @notebook.note_accepted(@board) {
-    remarks.push("Noted for {view.letter(find.coconut)}: {view.write_way(find.way, @board)}.")
-  }
-
-  @show_progress(remarks)
+  wording.revealed(way, coconut, @board)
 }
 
 // Shows the board and these remarks, and then the ending or the count of accepted coconuts.
 fn Game.show_progress(self, take remarks: List<Text>) -> Response {
-  if @board.is_finished() {
-    help = if @hints_taken == 0 { "no hints" } else { @hints_taken.with_noun("hint", "hints") }
-    remarks.push("Thump! Every coconut is exact, and off they roll. You took {help}.")
-    remarks.push("Type new for another deal, or quit.")
-    return :show(remarks, none)
-  }
+  if not @board.is_finished() { return :show(remarks, wording.accepted_count(@board)) }
 
-  accepted = List.filled_by(@board.coconuts.size, coconut => @board.is_accepted(coconut))
-  count = accepted.count(is_accepted => is_accepted)
-  :show(remarks, "{count} of {accepted.size} coconuts accepted.")
+  remarks.push(wording.ending(@hints_taken))
+  :show(remarks, none)
 }

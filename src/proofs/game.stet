@@ -24,7 +24,8 @@ spec fn has_counted_a_hint(after: Game, before: Game) -> Bool {
 }
 
 spec fn is_the_hint(text: Str, game: Game) -> Bool {
-  hints.next(game.deal, game.board) is some(hint) and text == describe(hint, game.board)
+  hints.next(game.deal, game.board) is some(hint)
+    and text == wording.describe_hint(hint, game.board)
 }
 
 spec fn has_settled_the_hint(after: Game, before: Game) -> Bool {
