@@ -1,4 +1,4 @@
-// A deal being played, and what the clerk says to each line.
+// A deal being played, and what each command does to it.
 part proofs/game
 
 import ./board { Board, is_same_puzzle, shows_room }
@@ -13,8 +13,6 @@ import ./reply { Response }
 import ./solver { Way, agrees, is_way }
 import ./view
 import ./wording
-
-pub type Reply = say(Text) | goodbye(last_words: Text?)
 
 pub type Game {
   pub readonly level: Level,
@@ -45,101 +43,8 @@ pub fn Game.screen(self, remark: Str) -> Text {
 
 pub fn Game.opening(self) -> Text { @screen(wording.how_to_start(@board)) }
 
-// Carries out a line's commands from left to right. If one is refused, the whole line is.
-pub fn Game.respond(edit self, line: Str) -> Reply fails Mistake {
-  spec before = old self
-
-  // A line that's refused changes nothing, however many of its commands came first.
-  claim if fails { identical(self, before) }
-
-  // Its reply begins by saying so, unless the game that's left refuses the line's first command.
-  claim if line.has(';') and fails Mistake(complaint) {
-    is_honest(complaint, self, command.split(line))
-  }
-
-  // Alone or with others, a command follows the same rules, and only quitting ends the game.
-  claim if not line.has(';') {
-    if succeeds {
-      has_obeyed(self, before, line) and (result is :goodbye(_)) == is_quit(before, line)
-    } else {
-      is_refused(before, line)
-    }
-  }
-
-  claim if line.has(';') {
-    if succeeds {
-      has_run(self, before, command.split(line), result is :goodbye(_))
-    } else {
-      meets_a_refusal(before, command.split(line))
-    }
-  }
-
-  // The hint that's put into words is the one for this deal, as its stamps are now.
-  claim if succeeds and not line.has(';') and command.parse(line, before.board) returns :hint {
-    result is :say(text) and is_the_hint(text, before)
-  }
-
-  // A lone command needs no copy of the game to go back to, and most take less time than one.
-  if not line.has(';') {
-    return match take @obey(line) {
-      none => :goodbye(none)
-      some(:say(text)) => :say(text)
-      some(shown) => :say(@write_reply([shown]))
-    }
-  }
-
-  @obey_all(command.split(line))
-}
-
-fn Game.obey_all(edit self, parts: [Str]) -> Reply fails Mistake {
-  claim if succeeds { has_run(self, old self, parts, result is :goodbye(_)) }
-  claim if fails {
-    identical(self, old self) and meets_a_refusal(old self, parts)
-  }
-
-  claim if fails Mistake(complaint) { is_honest(complaint, self, parts) }
-
-  saved = copy self
-  var responses = List<Response>(), has_been_open = false
-  for at, typed in parts {
-    invariant has_obeyed_all(self, old self, parts[..at])
-
-    has_been_open = has_been_open or not @board.is_finished()
-    obeyed = @obey(typed) catch mistake {
-      self = saved
-      if at == 0 { fail mistake }
-      fail Mistake { message: taken_back(mistake.for_board(@board), at + 1, has_been_open) }
-    }
-
-    response =
-      obeyed else return :goodbye(if responses.is_empty() { none } else { @write_reply(responses) })
-
-    responses.push(response)
-  }
-
-  :say(@write_reply(responses))
-}
-
-// The reply when a line's later command is refused, whose complaint is about a game that's been
-// taken back. If a deal has been open during the line and is now posted, the line finished it.
-fn taken_back(mistake: Mistake, number: Int, has_been_open: Bool) -> Text {
-  why = if mistake.kind is :already_posted and has_been_open {
-    "The deal would be finished before command {number}.\n"
-      + "To finish it, type the line again and stop before that command."
-  } else {
-    "At command {number}, you would have been told:\n{mistake.message}"
-  }
-
-  "Nothing on that line was done. {why}"
-}
-
-fn Game.write_reply(self, responses: [Response]) -> Text {
-  (above, below) = reply.write(responses)
-  if reply.shows_board(responses) { above + @screen(below) } else { below }
-}
-
 // Carries out one command. Returns none if it's to quit.
-fn Game.obey(edit self, typed: Str) -> Response? fails Mistake {
+pub fn Game.obey(edit self, typed: Str) -> Response? fails Mistake {
   claim if fails { identical(self, old self) and is_refused(old self, typed) }
   claim if succeeds { has_obeyed(self, old self, typed) }
   claim if succeeds { (result is none) == is_quit(old self, typed) }

@@ -1,4 +1,5 @@
 // A deal from start to finish, and the commands `new`, `look` and `help`.
+import ./line { respond }
 import ./player { remark, replay, say }
 import ./sample
 import ./solver
@@ -98,8 +99,8 @@ test "notes, look and help change nothing, and a hint only counts itself and is 
   _ = say(edit game, "a 5 8")
   _ = say(edit game, "b 19")
   before = copy game
-  expect game.respond(each("look", "")) == :say(game.screen("0 of 2 coconuts accepted."))
-  expect game.respond("help") == :say("{help.rules}\n\n{help.commands}")
+  expect respond(edit game, each("look", "")) == :say(game.screen("0 of 2 coconuts accepted."))
+  expect respond(edit game, "help") == :say("{help.rules}\n\n{help.commands}")
   expect remark(edit game, "notes") == "A: 2 still to find\nB: 1 still to find"
   expect game == before
 
@@ -119,9 +120,9 @@ test "help explains notes, reveal and the semicolon" {
 test "h is help, and costs no hint" {
   var game = Game(:easy, 3)
   text = "{help.rules}\n\n{help.commands}"
-  expect game.respond("h") == :say(text)
-  expect game.respond("H; notes") == :say("{text}\nA: 1 still to find\nB: 2 still to find")
+  expect respond(edit game, "h") == :say(text)
+  expect respond(edit game, "H; notes") == :say("{text}\nA: 1 still to find\nB: 2 still to find")
   expect game == Game(:easy, 3)
   expect remark(edit game, "A 8 14 26; B 1 35").contains("You took no hints.")
-  expect game.respond("h") == :say(text)
+  expect respond(edit game, "h") == :say(text)
 }

@@ -1,6 +1,7 @@
 // Several commands on a line, in worked games. Lines that are refused are in complaint.tests, and
 // random lines in line_model.tests.
 import ./game { sample_game }
+import ./line { respond }
 import ./player { replay }
 
 test "another way is tried, and the notes read, on one line" {
@@ -149,7 +150,7 @@ test "everything before a line's last new comes above the board" {
 
 test "commands on one line see what the ones before did, and share the last board" {
   var game = sample_game()
-  reply = game.respond("a 8 12; notes; peel a; b 19")
+  reply = respond(edit game, "a 8 12; notes; peel a; b 19")
   expect game.board.paid(0) == 0 and game.board.paid(1) == 19
   expect reply == :say(game.screen("""
     Noted for A: 8+12.
@@ -162,7 +163,8 @@ test "commands on one line see what the ones before did, and share the last boar
 
 test "the ending is never left out" {
   var game = sample_game()
-  :say(said) = game.respond("a 12 15; b 8 19; look; new 1") else panic("the line doesn't quit")
+  :say(said) =
+    respond(edit game, "a 12 15; b 8 19; look; new 1") else panic("the line doesn't quit")
   expect said.count("Thump!") == 2 and not said.contains("accepted")
   expect said.ends_with("or quit.\n{game.screen("A fresh row of coconuts rolls in.")}")
 }
@@ -170,8 +172,8 @@ test "the ending is never left out" {
 test "quit gives the reply so far, and ignores the rest" {
   var game = sample_game()
   rest = each("", ";", "; hint", "; dance")
-  expect game.respond("quit{rest}") == :goodbye(none)
-  reply = game.respond("b 19; quit{rest}")
+  expect respond(edit game, "quit{rest}") == :goodbye(none)
+  reply = respond(edit game, "b 19; quit{rest}")
   expect reply == :goodbye(game.screen("0 of 2 coconuts accepted."))
   expect game.board.paid(1) == 19 and game.hints_taken == 0
 }

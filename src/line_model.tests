@@ -2,6 +2,7 @@
 import ./command { Mistake }
 import ./dealer { Level }
 import ./game { Game, sample_game }
+import ./line { respond }
 import ./player { say }
 import ./random_commands { RandomCommand, RandomMove, scramble, spell }
 
@@ -53,8 +54,8 @@ fn compare_with_separate_lines(start: Game, parts: [RandomCommand]) {
     }
 
     var together = copy start
-    alone = apart.respond(typed) catch mistake {
-      expect together.respond("{line}{typed}; hint; quit") fails Mistake(complaint)
+    alone = respond(edit apart, typed) catch mistake {
+      expect respond(edit together, "{line}{typed}; hint; quit") fails Mistake(complaint)
         and complaint.message == refusal(replies, mistake.message, has_moved)
       expect together == start
       continue
@@ -64,10 +65,10 @@ fn compare_with_separate_lines(start: Game, parts: [RandomCommand]) {
       replies.push(said)
       if part is :pay(_) | :stick(_, _) | :peel_stamp(_) | :peel_coconut(_) { has_moved = true }
       line.add("{typed};")
-      expect together.respond(line) == :say(merged(replies))
+      expect respond(edit together, line) == :say(merged(replies))
     } else {
       last_words: Text? = if replies.is_empty() { none } else { merged(replies) }
-      expect together.respond("{line}{typed}; hint; dance") == :goodbye(last_words)
+      expect respond(edit together, "{line}{typed}; hint; dance") == :goodbye(last_words)
     }
 
     expect together == apart
@@ -125,7 +126,7 @@ fn obeyed_line(edit game: Game, parts: [RandomCommand]) -> Text {
   var line = ""
   for part in parts {
     typed = spell(game, part)
-    reply = game.respond(typed) catch _ { continue }
+    reply = respond(edit game, typed) catch _ { continue }
     if reply is :say(_) { line.add("{typed};") }
   }
 
@@ -144,7 +145,7 @@ test "a new deal's board, and all that's below it, owe nothing to the deals befo
   new_commands = obeyed_line(edit rehearsal, [RandomCommand.new(number)] + later)
 
   var stranger = sample_game()
-  expect stranger.respond(new_commands) is :say(alone)
-    and game.respond(old_commands + new_commands) is :say(said)
+  expect respond(edit stranger, new_commands) is :say(alone)
+    and respond(edit game, old_commands + new_commands) is :say(said)
     and said.cut_text("\n===").1 == alone.cut_text("\n===").1
 }

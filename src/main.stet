@@ -4,6 +4,7 @@ import io
 import ./dealer { Level }
 import ./game { Game }
 import ./help
+import ./line { Reply, respond }
 
 // Make exact postage on a row of bare coconuts, from one drawer of stamps.
 data Options {
@@ -14,11 +15,11 @@ data Options {
 Options is cli.Cli { level as "-l --level", deal as "-d --deal N" }
 
 // Plays until the player quits or the input ends.
-fn play(take current: Game) {
-  Console.print("Stamps on a Coconut\n\n{help.rules}\n{current.opening()}")
+fn play(take game: Game) {
+  Console.print("Stamps on a Coconut\n\n{help.rules}\n{game.opening()}")
   var input = io.stdin()
   while input.read_line() is some(line) {
-    reply = current.respond(line.utf8_lossy()) catch mistake { game.Reply.say(mistake.message) }
+    reply = respond(edit game, line.utf8_lossy()) catch mistake { Reply.say(mistake.message) }
     match reply {
       :say(text) => Console.print(text)
       :goodbye(last_words) => {

@@ -1,6 +1,7 @@
 // Sticking and peeling: which stamps move, and what the clerk says about them.
 import ./board { Board }
 import ./game { Game, sample_game }
+import ./line { respond }
 import ./player { remark, replay, say, type_lines }
 import ./view
 
@@ -197,7 +198,7 @@ test "a line that's obeyed does all that its words say, and nothing else" {
 
   misread = short_lines().filter(line => {
     var game = copy start
-    _ = game.respond(line) catch _ { return false }
+    _ = respond(edit game, line) catch _ { return false }
     words = line.words().list()
     not (is_as_asked(words, start.board, game.board)
       and is_all_used(words, start.board, game.board))

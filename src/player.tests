@@ -1,10 +1,11 @@
 // How tests play a game: they type lines, and read what the clerk says.
 import ./dealer { Level, Number }
 import ./game { Game }
+import ./line { respond }
 
 // The clerk's whole reply to a line, whether or not it's refused.
 pub fn say(edit game: Game, line: Str) -> Text {
-  reply = game.respond(line) catch mistake { return mistake.message }
+  reply = respond(edit game, line) catch mistake { return mistake.message }
   match reply {
     :say(text) => text
     :goodbye(some(last_words)) => "{last_words}\n(the game ends)"

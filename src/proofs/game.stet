@@ -23,7 +23,7 @@ spec fn has_counted_a_hint(after: Game, before: Game) -> Bool {
   })
 }
 
-spec fn is_the_hint(text: Str, game: Game) -> Bool {
+pub spec fn is_the_hint(text: Str, game: Game) -> Bool {
   hints.next(game.deal, game.board) is some(hint)
     and text == wording.describe_hint(hint, game.board)
 }
@@ -48,7 +48,7 @@ spec fn has_no_room(board: Board, coconut: Size, stamps: [Size]) -> Bool {
 
 // Whether `after` is what one command makes of `before`. A mistyped one is never obeyed.
 // The size test only tells the prover that `parse` can be called: no real string is too long.
-spec fn has_obeyed(after: Game, before: Game, typed: Str) -> Bool {
+pub spec fn has_obeyed(after: Game, before: Game, typed: Str) -> Bool {
   if typed.size > Size.max_items() { return false }
   is_open = not before.board.is_finished()
   command.parse(typed, before.board) returns asked and match asked {
@@ -66,7 +66,7 @@ spec fn has_obeyed(after: Game, before: Game, typed: Str) -> Bool {
 }
 
 // A command that isn't mistyped is refused only for lack of room, or because the deal is finished.
-spec fn is_refused(game: Game, typed: Str) -> Bool {
+pub spec fn is_refused(game: Game, typed: Str) -> Bool {
   typed.size <= Size.max_items()
     and if command.parse(typed, game.board) returns asked {
       match asked {
@@ -78,41 +78,8 @@ spec fn is_refused(game: Game, typed: Str) -> Bool {
     }
 }
 
-spec fn is_quit(game: Game, typed: Str) -> Bool {
+pub spec fn is_quit(game: Game, typed: Str) -> Bool {
   typed.size <= Size.max_items() and command.parse(typed, game.board) returns :quit
-}
-
-// Whether these commands lead from `before` to `after`, each obeyed in turn, and none a quit.
-spec fn has_obeyed_all(after: Game, before: Game, parts: [Str]) -> Bool {
-  last = parts.last() else return identical(after, before)
-  any between: Game {
-    has_obeyed_all(between, before, parts[..parts.size - 1])
-      and has_obeyed(after, between, last)
-      and not is_quit(between, last)
-  }
-}
-
-// Every command is obeyed, or if the reply is a goodbye, those before the first quit.
-spec fn has_run(after: Game, before: Game, parts: [Str], is_goodbye: Bool) -> Bool {
-  if not is_goodbye { return has_obeyed_all(after, before, parts) }
-  any at in 0..parts.size {
-    has_obeyed_all(after, before, parts[..at]) and is_quit(after, parts[at])
-  }
-}
-
-// Whether one of these commands is refused, once those before it have been obeyed.
-spec fn meets_a_refusal(before: Game, parts: [Str]) -> Bool {
-  any at in 0..parts.size {
-    any reached: Game {
-      has_obeyed_all(reached, before, parts[..at]) and is_refused(reached, parts[at])
-    }
-  }
-}
-
-// Whether a complaint says that nothing was done, or else this game refuses the first command.
-spec fn is_honest(complaint: Mistake, game: Game, parts: [Str]) -> Bool {
-  complaint.message.starts_with("Nothing on that line was done.")
-    or (parts.first() is some(first) and is_refused(game, first))
 }
 
 // In any game, the notebook agrees with the answer.
