@@ -205,7 +205,7 @@ test "the example of a move fits the board that I'm left with, even if A is full
 // Types the example that some text gives, in a copy of the game, and fails if that's refused.
 fn try_example(take game: Game, text: Str, lead_in: Str) {
   (_, some(rest)) = text.cut_text(lead_in) else panic("no example in: {text}")
-  expect respond(edit game, rest.cut('.').0) is :say(_)
+  expect respond(edit game, rest.cut('.').0) is :play_on(_)
 }
 
 fn try_complaints(take game: Game) {

@@ -9,7 +9,7 @@ import ./help
 import ./hints
 import ./notebook { Notebook, Settled, first_missing, has_noted_hint, has_noted_move, has_revealed }
 import ./notebook_view
-import ./reply { Response }
+import ./reply { CommandOutcome }
 import ./solver { Way, agrees, is_way }
 import ./view
 import ./wording
@@ -36,20 +36,20 @@ pub fn Game.new(level: Level, number: Number) -> Game {
   Game { level, number, board: dealt.start, notebook: Notebook(dealt.start), deal: dealt }
 }
 
-// The board, with a remark below it, where the player is about to type.
-pub fn Game.screen(self, remark: Str) -> Text {
-  "\n=== {@level.name} deal {@number} ===\n{view.draw(@board)}\n{remark}"
+// The board under its heading. Remarks go below it, where the player is about to type.
+pub fn Game.screen(self) -> Text {
+  "\n=== {@level.name} deal {@number} ===\n{view.draw(@board)}"
 }
 
-pub fn Game.opening(self) -> Text { @screen(wording.how_to_start(@board)) }
+pub fn Game.opening(self) -> Text { "{@screen()}\n{wording.how_to_start(@board)}" }
 
-// Carries out one command. Returns none if it's to quit.
-pub fn Game.obey(edit self, typed: Str) -> Response? fails Mistake {
+// Carries out one command.
+pub fn Game.obey(edit self, typed: Str) -> CommandOutcome fails Mistake {
   claim if fails { identical(self, old self) and is_refused(old self, typed) }
   claim if succeeds { has_obeyed(self, old self, typed) }
-  claim if succeeds { (result is none) == is_quit(old self, typed) }
+  claim if succeeds { (result is :quit) == is_quit(old self, typed) }
   claim if succeeds and command.parse(typed, (old self).board) returns :hint {
-    result is some(:say(text)) and is_the_hint(text, old self)
+    result is :tell(text) and is_the_hint(text, old self)
   }
 
   match command.parse(typed, @board) {
@@ -59,12 +59,12 @@ pub fn Game.obey(edit self, typed: Str) -> Response? fails Mistake {
       self = Game(level else @level, number else dealer.random_number())
       :new_deal(wording.fresh_deal)
     }
-    :hint => :say(@hint())
-    :reveal_way(coconut) => :say(@reveal_way(coconut))
-    :notes => :say(notebook_view.write(@notebook, @board))
+    :hint => :tell(@hint())
+    :reveal_way(coconut) => :tell(@reveal_way(coconut))
+    :notes => :tell(notebook_view.write(@notebook, @board))
     :look => @show_progress([])
-    :help => :say("{help.rules}\n\n{help.commands}")
-    :quit => none
+    :help => :tell("{help.rules}\n\n{help.commands}")
+    :quit => :quit
   }
 }
 
@@ -75,7 +75,7 @@ fn Game.refuse_if_posted(self) {
   }
 }
 
-fn Game.stick(edit self, coconut: Size, stamps: [Size]) -> Response {
+fn Game.stick(edit self, coconut: Size, stamps: [Size]) -> CommandOutcome {
   claim if fails { identical(self, old self) }
   claim if fails { @board.is_finished() or has_no_room(@board, coconut, stamps) }
   claim if succeeds {
@@ -102,7 +102,7 @@ fn no_room(board: Board, coconut: Size, stamps: [Size]) -> Text {
   "No room on {view.letter(coconut)}: {noun} of size {sizes} won't fit patches of {patches}."
 }
 
-fn Game.peel(edit self, stamps: [Size]) -> Response {
+fn Game.peel(edit self, stamps: [Size]) -> CommandOutcome {
   claim if fails { identical(self, old self) }
   claim fails == (old self).board.is_finished()
   claim if succeeds { has_moved(self, old self, stamps, none) }
@@ -141,7 +141,7 @@ fn Game.reveal_way(edit self, coconut: Size) -> Text {
 }
 
 // Shows the board and these remarks, and then the ending or the count of accepted coconuts.
-fn Game.show_progress(self, take remarks: List<Text>) -> Response {
+fn Game.show_progress(self, take remarks: List<Text>) -> CommandOutcome {
   if not @board.is_finished() { return :show(remarks, wording.accepted_count(@board)) }
 
   remarks.push(wording.ending(@hints_taken))

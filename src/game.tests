@@ -99,8 +99,9 @@ test "notes, look and help change nothing, and a hint only counts itself and is 
   _ = say(edit game, "a 5 8")
   _ = say(edit game, "b 19")
   before = copy game
-  expect respond(edit game, each("look", "")) == :say(game.screen("0 of 2 coconuts accepted."))
-  expect respond(edit game, "help") == :say("{help.rules}\n\n{help.commands}")
+  expect respond(edit game, each("look", ""))
+    == :play_on("{game.screen()}\n0 of 2 coconuts accepted.")
+  expect respond(edit game, "help") == :play_on("{help.rules}\n\n{help.commands}")
   expect remark(edit game, "notes") == "A: 2 still to find\nB: 1 still to find"
   expect game == before
 
@@ -120,9 +121,10 @@ test "help explains notes, reveal and the semicolon" {
 test "h is help, and costs no hint" {
   var game = Game(:easy, 3)
   text = "{help.rules}\n\n{help.commands}"
-  expect respond(edit game, "h") == :say(text)
-  expect respond(edit game, "H; notes") == :say("{text}\nA: 1 still to find\nB: 2 still to find")
+  expect respond(edit game, "h") == :play_on(text)
+  expect respond(edit game, "H; notes")
+    == :play_on("{text}\nA: 1 still to find\nB: 2 still to find")
   expect game == Game(:easy, 3)
   expect remark(edit game, "A 8 14 26; B 1 35").contains("You took no hints.")
-  expect respond(edit game, "h") == :say(text)
+  expect respond(edit game, "h") == :play_on(text)
 }

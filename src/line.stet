@@ -3,12 +3,10 @@ part proofs/line
 
 import ./command { Mistake }
 import ./game { Game, has_obeyed, is_quit, is_refused, is_the_hint }
-import ./reply { Response }
-
-pub type Reply = say(Text) | goodbye(last_words: Text?)
+import ./reply { CommandOutcome, LineReply }
 
 // Carries out a line's commands from left to right. If one is refused, the whole line is.
-pub fn respond(edit game: Game, line: Str) -> Reply fails Mistake {
+pub fn respond(edit game: Game, line: Str) -> LineReply fails Mistake {
   spec before = old game
 
   // A line that's refused changes nothing, however many of its commands came first.
@@ -22,7 +20,7 @@ pub fn respond(edit game: Game, line: Str) -> Reply fails Mistake {
   // Alone or with others, a command follows the same rules, and only quitting ends the game.
   claim if not line.has(';') {
     if succeeds {
-      has_obeyed(game, before, line) and (result is :goodbye(_)) == is_quit(before, line)
+      has_obeyed(game, before, line) and (result is :quit(_)) == is_quit(before, line)
     } else {
       is_refused(before, line)
     }
@@ -30,7 +28,7 @@ pub fn respond(edit game: Game, line: Str) -> Reply fails Mistake {
 
   claim if line.has(';') {
     if succeeds {
-      has_run(game, before, command.split(line), result is :goodbye(_))
+      has_run(game, before, command.split(line), result is :quit(_))
     } else {
       meets_a_refusal(before, command.split(line))
     }
@@ -38,23 +36,22 @@ pub fn respond(edit game: Game, line: Str) -> Reply fails Mistake {
 
   // The hint that's put into words is the one for this deal, as its stamps are now.
   claim if succeeds and not line.has(';') and command.parse(line, before.board) returns :hint {
-    result is :say(text) and is_the_hint(text, before)
+    result is :play_on(text) and is_the_hint(text, before)
   }
 
   // A lone command needs no copy of the game to go back to, and most take less time than one.
   if not line.has(';') {
     return match take game.obey(line) {
-      none => :goodbye(none)
-      some(:say(text)) => :say(text)
-      some(shown) => :say(write_reply(game, [shown]))
+      :tell(text) => :play_on(text)
+      outcome => reply.write([outcome], () => game.screen())
     }
   }
 
   obey_all(edit game, command.split(line))
 }
 
-fn obey_all(edit game: Game, parts: [Str]) -> Reply fails Mistake {
-  claim if succeeds { has_run(game, old game, parts, result is :goodbye(_)) }
+fn obey_all(edit game: Game, parts: [Str]) -> LineReply fails Mistake {
+  claim if succeeds { has_run(game, old game, parts, result is :quit(_)) }
   claim if fails {
     identical(game, old game) and meets_a_refusal(old game, parts)
   }
@@ -62,24 +59,23 @@ fn obey_all(edit game: Game, parts: [Str]) -> Reply fails Mistake {
   claim if fails Mistake(complaint) { is_honest(complaint, game, parts) }
 
   saved = copy game
-  var responses = List<Response>(), has_been_open = false
+  var outcomes = List<CommandOutcome>(), has_been_open = false
   for at, typed in parts {
     invariant has_obeyed_all(game, old game, parts[..at])
 
     has_been_open = has_been_open or not game.board.is_finished()
-    obeyed = game.obey(typed) catch mistake {
+    outcome = game.obey(typed) catch mistake {
       game = saved
       if at == 0 { fail mistake }
       fail Mistake { message: taken_back(mistake.for_board(game.board), at + 1, has_been_open) }
     }
 
-    response = obeyed
-      else return :goodbye(if responses.is_empty() { none } else { write_reply(game, responses) })
-
-    responses.push(response)
+    is_last = outcome is :quit
+    outcomes.push(outcome)
+    if is_last { break }
   }
 
-  :say(write_reply(game, responses))
+  reply.write(outcomes, () => game.screen())
 }
 
 // The reply when a line's later command is refused, whose complaint is about a game that's been
@@ -93,9 +89,4 @@ fn taken_back(mistake: Mistake, number: Int, has_been_open: Bool) -> Text {
   }
 
   "Nothing on that line was done. {why}"
-}
-
-fn write_reply(game: Game, responses: [Response]) -> Text {
-  (above, below) = reply.write(responses)
-  if reply.shows_board(responses) { above + game.screen(below) } else { below }
 }

@@ -152,29 +152,30 @@ test "commands on one line see what the ones before did, and share the last boar
   var game = sample_game()
   reply = respond(edit game, "a 8 12; notes; peel a; b 19")
   expect game.board.paid(0) == 0 and game.board.paid(1) == 19
-  expect reply == :say(game.screen("""
+  expect reply == :play_on("""
+    {game.screen()}
     Noted for A: 8+12.
     A: 1 still to find
       8+12
     B: 1 still to find
     0 of 2 coconuts accepted.
-    """))
+    """)
 }
 
 test "the ending is never left out" {
   var game = sample_game()
-  :say(said) =
+  :play_on(said) =
     respond(edit game, "a 12 15; b 8 19; look; new 1") else panic("the line doesn't quit")
   expect said.count("Thump!") == 2 and not said.contains("accepted")
-  expect said.ends_with("or quit.\n{game.screen("A fresh row of coconuts rolls in.")}")
+  expect said.ends_with("or quit.\n{game.screen()}\nA fresh row of coconuts rolls in.")
 }
 
 test "quit gives the reply so far, and ignores the rest" {
   var game = sample_game()
   rest = each("", ";", "; hint", "; dance")
-  expect respond(edit game, "quit{rest}") == :goodbye(none)
+  expect respond(edit game, "quit{rest}") == :quit(none)
   reply = respond(edit game, "b 19; quit{rest}")
-  expect reply == :goodbye(game.screen("0 of 2 coconuts accepted."))
+  expect reply == :quit("{game.screen()}\n0 of 2 coconuts accepted.")
   expect game.board.paid(1) == 19 and game.hints_taken == 0
 }
 

@@ -61,14 +61,14 @@ fn compare_with_separate_lines(start: Game, parts: [RandomCommand]) {
       continue
     }
 
-    if alone is :say(said) {
+    if alone is :play_on(said) {
       replies.push(said)
       if part is :pay(_) | :stick(_, _) | :peel_stamp(_) | :peel_coconut(_) { has_moved = true }
       line.add("{typed};")
-      expect respond(edit together, line) == :say(merged(replies))
+      expect respond(edit together, line) == :play_on(merged(replies))
     } else {
       last_words: Text? = if replies.is_empty() { none } else { merged(replies) }
-      expect respond(edit together, "{line}{typed}; hint; dance") == :goodbye(last_words)
+      expect respond(edit together, "{line}{typed}; hint; dance") == :quit(last_words)
     }
 
     expect together == apart
@@ -127,7 +127,7 @@ fn obeyed_line(edit game: Game, parts: [RandomCommand]) -> Text {
   for part in parts {
     typed = spell(game, part)
     reply = respond(edit game, typed) catch _ { continue }
-    if reply is :say(_) { line.add("{typed};") }
+    if reply is :play_on(_) { line.add("{typed};") }
   }
 
   line
@@ -145,7 +145,7 @@ test "a new deal's board, and all that's below it, owe nothing to the deals befo
   new_commands = obeyed_line(edit rehearsal, [RandomCommand.new(number)] + later)
 
   var stranger = sample_game()
-  expect respond(edit stranger, new_commands) is :say(alone)
-    and respond(edit game, old_commands + new_commands) is :say(said)
+  expect respond(edit stranger, new_commands) is :play_on(alone)
+    and respond(edit game, old_commands + new_commands) is :play_on(said)
     and said.cut_text("\n===").1 == alone.cut_text("\n===").1
 }

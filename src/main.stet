@@ -4,7 +4,8 @@ import io
 import ./dealer { Level }
 import ./game { Game }
 import ./help
-import ./line { Reply, respond }
+import ./line { respond }
+import ./reply { LineReply }
 
 // Make exact postage on a row of bare coconuts, from one drawer of stamps.
 data Options {
@@ -19,10 +20,13 @@ fn play(take game: Game) {
   Console.print("Stamps on a Coconut\n\n{help.rules}\n{game.opening()}")
   var input = io.stdin()
   while input.read_line() is some(line) {
-    reply = respond(edit game, line.utf8_lossy()) catch mistake { Reply.say(mistake.message) }
+    reply = respond(edit game, line.utf8_lossy()) catch mistake {
+      LineReply.play_on(mistake.message)
+    }
+
     match reply {
-      :say(text) => Console.print(text)
-      :goodbye(last_words) => {
+      :play_on(text) => Console.print(text)
+      :quit(last_words) => {
         if last_words is some(text) { Console.print(text) }
         return
       }

@@ -7,9 +7,9 @@ import ./line { respond }
 pub fn say(edit game: Game, line: Str) -> Text {
   reply = respond(edit game, line) catch mistake { return mistake.message }
   match reply {
-    :say(text) => text
-    :goodbye(some(last_words)) => "{last_words}\n(the game ends)"
-    :goodbye(none) => "(the game ends)"
+    :play_on(text) => text
+    :quit(some(last_words)) => "{last_words}\n(the game ends)"
+    :quit(none) => "(the game ends)"
   }
 }
 

@@ -1,23 +1,30 @@
-test "responses keep their order, and only the last one that shows the board keeps its count" {
-  responses: List<Response> = [
-    :say("a"),
+fn written(outcomes: [CommandOutcome]) -> LineReply { write(outcomes, () => "BOARD") }
+
+test "outcomes keep their order, and only the last one that shows the board keeps its count" {
+  outcomes: List<CommandOutcome> = [
+    :tell("a"),
     :show(["b", "c"], "first count"),
     :show([], "second count"),
-    :say("d"),
+    :tell("d"),
     :show(["e"], "last count"),
-    :say("f"),
+    :tell("f"),
   ]
-  expect write(responses) == ("", "a\nb\nc\nd\ne\nlast count\nf")
-  expect shows_board(responses) and not shows_board(responses[..1])
+  expect written(outcomes) == :play_on("BOARD\na\nb\nc\nd\ne\nlast count\nf")
+  expect written(outcomes[..1]) == :play_on("a")
 }
 
 test "a count is left out even if the later board has none" {
-  expect write([:show(["a"], "count"), :show(["b"], none)]) == ("", "a\nb")
+  expect written([:show(["a"], "count"), :show(["b"], none)]) == :play_on("BOARD\na\nb")
 }
 
 test "what's said before the last new deal goes above the board, without its counts" {
-  expect write([:say("a"), :new_deal("b"), :show(["c"], "count"), :new_deal("d"), :say("e")])
-    == ("a\nb\nc\n", "d\ne")
-  expect write([:show([], "count"), :new_deal("a")]) == ("", "a")
-  expect shows_board([:new_deal("a")])
+  expect written([:tell("a"), :new_deal("b"), :show(["c"], "count"), :new_deal("d"), :tell("e")])
+    == :play_on("a\nb\nc\nBOARD\nd\ne")
+  expect written([:show([], "count"), :new_deal("a")]) == :play_on("BOARD\na")
+  expect written([:new_deal("a")]) == :play_on("BOARD\na")
+}
+
+test "quitting has last words only if something came before it" {
+  expect written([:quit]) == :quit(none)
+  expect written([:show(["a"], "count"), :quit]) == :quit("BOARD\na\ncount")
 }

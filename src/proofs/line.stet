@@ -11,9 +11,9 @@ spec fn has_obeyed_all(after: Game, before: Game, parts: [Str]) -> Bool {
   }
 }
 
-// Every command is obeyed, or if the reply is a goodbye, those before the first quit.
-spec fn has_run(after: Game, before: Game, parts: [Str], is_goodbye: Bool) -> Bool {
-  if not is_goodbye { return has_obeyed_all(after, before, parts) }
+// Every command is obeyed, or if the player has quit, those before the first quit.
+spec fn has_run(after: Game, before: Game, parts: [Str], has_quit: Bool) -> Bool {
+  if not has_quit { return has_obeyed_all(after, before, parts) }
   any at in 0..parts.size {
     has_obeyed_all(after, before, parts[..at]) and is_quit(after, parts[at])
   }
