@@ -223,6 +223,14 @@ pub fn Board.stick(edit self, coconut: Size, stamps: [Size]) -> Bool {
   true
 }
 
+// Whether this stamp could be stuck on a coconut just now.
+pub fn Board.has_room_for(self, coconut: Size, stamp: Size) -> Bool {
+  require coconut < @coconuts.size and stamp < @pieces.size
+
+  var trial = copy self
+  trial.stick(coconut, [stamp])
+}
+
 // Puts these stamps back in the drawer.
 pub fn Board.peel(edit self, stamps: [Size]) {
   require stamps.all(stamp => stamp < @pieces.size)

@@ -1,8 +1,8 @@
 // Reads what the player types.
 import ./board { Board }
 import ./dealer { Level, Number }
-import ./postage { Cents }
 import ./view
+import ./wording
 
 pub type Command =
   | stick(coconut: Size, stamps: List<Size>)
@@ -22,23 +22,13 @@ pub type MistakeKind = incomplete_move | already_posted | other
 fn mistake(message: Str) -> Mistake { Mistake { message } }
 
 fn incomplete_move(board: Board) -> Mistake {
-  message = "Name one coconut and its stamps, as in: A {example_stamp(board)}"
+  message = "Name one coconut and its stamps, as in: A {wording.example_stamp(board).value}"
   Mistake { message, kind: :incomplete_move }
 }
 
 // The same complaint, but any move that it suggests can be made on this board.
 pub fn Mistake.for_board(self, board: Board) -> Mistake {
   if @kind is :incomplete_move { incomplete_move(board) } else { self }
-}
-
-// The stamp for an example of a move: the first that can be stuck on coconut A just now.
-pub fn example_stamp(board: Board) -> Cents {
-  for stamp, piece in board.pieces {
-    var trial = copy board
-    if trial.stick(0, [stamp]) { return piece.stamp.value }
-  }
-
-  panic("a coconut has room for a stamp that it has, or if it's bare, for one that it needs")
 }
 
 // The commands on a line, which semicolons separate. With none, the line is a look.

@@ -1,15 +1,24 @@
 // The clerk's words for a command that's obeyed. Nothing here changes the game.
 import ./board { Board }
-import ./command
 import ./hints { Hint }
 import ./notebook { Find }
+import ./postage { Stamp }
 import ./view
 
 pub const fresh_deal = "A fresh row of coconuts rolls in."
 
 pub fn how_to_start(board: Board) -> Text {
-  example = command.example_stamp(board)
-  "To stick the {example}c on coconut A, type: A {example}. For more, type help."
+  stamp = example_stamp(board)
+  "To stick the {stamp.name()} on coconut A, type: A {stamp.value}. For more, type help."
+}
+
+// The stamp for an example of a move: the first that can be stuck on coconut A just now.
+pub fn example_stamp(board: Board) -> Stamp {
+  for stamp, piece in board.pieces {
+    if board.has_room_for(0, stamp) { return piece.stamp }
+  }
+
+  panic("a coconut has room for a stamp that it has, or if it's bare, for one that it needs")
 }
 
 // A remark for each of these stamps that wasn't in the drawer before it was stuck on this coconut.
