@@ -1,8 +1,7 @@
 // Reads what the player types.
 import ./board { Board }
 import ./dealer { Level, Number }
-import ./view
-import ./wording
+import ./postage { Stamp }
 
 pub type Command =
   | stick(coconut: Size, stamps: List<Size>)
@@ -15,21 +14,22 @@ pub type Command =
   | help
   | quit
 
-// A line that can't be obeyed, and what to tell the player.
-pub data Mistake { message: Text, kind: MistakeKind = :other }
-pub type MistakeKind = incomplete_move | already_posted | other
-
-fn mistake(message: Str) -> Mistake { Mistake { message } }
-
-fn incomplete_move(board: Board) -> Mistake {
-  message = "Name one coconut and its stamps, as in: A {wording.example_stamp(board).value}"
-  Mistake { message, kind: :incomplete_move }
-}
-
-// The same complaint, but any move that it suggests can be made on this board.
-pub fn Mistake.for_board(self, board: Board) -> Mistake {
-  if @kind is :incomplete_move { incomplete_move(board) } else { self }
-}
+// Why some words aren't a command on this board. complaint.stet has what the player is told.
+pub type Mistake =
+  | unknown_word
+  | unknown_coconut(named: Size, last: Size)
+  | unknown_value(cents: u64)
+  | bad_new
+  | bad_reveal
+  | bad_stick
+  | stamp_named_twice(Stamp)
+  | stick_says_off
+  | peel_says_onto
+  | peel_names_nothing
+  | peel_names_several_coconuts
+  | stamp_in_drawer(Stamp)
+  | stamp_elsewhere(Stamp, holder: Size)
+  | nothing_to_peel
 
 // The commands on a line, which semicolons separate. With none, the line is a look.
 pub fn split(line: Str) -> List<Str> {
@@ -66,12 +66,10 @@ pub fn parse(line: Str, board: Board) -> Command {
 // Some fillers say which way the stamps go, and a move mustn't do the opposite.
 fn check_direction(asked: Command, typed: [Str]) {
   if asked is :stick(_, _) and typed.any(word => word is "off" | "from") {
-    fail mistake("To take a stamp off, start the line with peel.")
+    fail Mistake.stick_says_off
   }
 
-  if asked is :peel(_) and typed.any(word => word is "onto" | "to") {
-    fail mistake("Peeled stamps go in the drawer. To move one, stick it on the other coconut.")
-  }
+  if asked is :peel(_) and typed.any(word => word is "onto" | "to") { fail Mistake.peel_says_onto }
 }
 
 fn parse_new(words: [Str]) -> Command {
@@ -84,7 +82,7 @@ fn parse_new(words: [Str]) -> Command {
     } else if number is none and word.to_int() is some(given) and given >= 0 {
       number = given
     } else {
-      fail mistake("New takes easy, normal or hard, and a deal's number, as in: new hard 7")
+      fail Mistake.bad_new
     }
   }
 
@@ -98,14 +96,12 @@ fn parse_target(word: Str, board: Board) -> Target {
   if word.size == 1 and word[0] is 'a'..='z' {
     coconut = Int(word[0] - 'a')
     if coconut < board.coconuts.size { return :coconut(coconut) }
-    last = view.letter(board.coconuts.size - 1)
-    fail mistake("There's no coconut {view.letter(coconut)}. They run from A to {last}.")
+    fail Mistake.unknown_coconut(coconut, board.coconuts.size - 1)
   }
 
-  value = word.trim_suffix("c").to_u64()
-    else fail mistake("I didn't follow that. Type help to see the commands.")
+  value = word.trim_suffix("c").to_u64() else fail Mistake.unknown_word
   stamp = board.pieces.find_where(piece => u64(piece.stamp.value) == value)
-    else fail mistake("There's no {value}c stamp.")
+    else fail Mistake.unknown_value(value)
   :stamp(stamp)
 }
 
@@ -115,7 +111,7 @@ fn parse_reveal(words: [Str], board: Board) -> Command {
     if target is some(:coconut(coconut)) { return :reveal_way(coconut) }
   }
 
-  fail mistake("Name one coconut to reveal.")
+  fail Mistake.bad_reveal
 }
 
 fn parse_stick(words: [Str], board: Board) -> Command {
@@ -124,13 +120,13 @@ fn parse_stick(words: [Str], board: Board) -> Command {
     match parse_target(word, board) {
       :coconut(coconut) => coconuts.push(coconut)
       :stamp(stamp) if stamps.has(stamp) => {
-        fail mistake("There's only one {board.pieces[stamp].stamp.name()} stamp.")
+        fail Mistake.stamp_named_twice(board.pieces[stamp].stamp)
       }
       :stamp(stamp) => stamps.push(stamp)
     }
   }
 
-  if coconuts.size != 1 or stamps.is_empty() { fail incomplete_move(board) }
+  if coconuts.size != 1 or stamps.is_empty() { fail Mistake.bad_stick }
 
   :stick(coconuts[0], stamps)
 }
@@ -150,7 +146,7 @@ fn parse_peel(words: [Str], board: Board) -> Command {
     }
   }
 
-  if words.is_empty() { fail mistake("Peel what? Name a stamp, a coconut or all.") }
+  if words.is_empty() { fail Mistake.peel_names_nothing }
 
   var coconuts = List<Size>(), stamps = List<Size>()
   if words is ["all"] {
@@ -170,15 +166,13 @@ fn parse_peel(words: [Str], board: Board) -> Command {
   }
 
   // Small words are dropped, so there's no telling which stamp goes with which coconut.
-  if not stamps.is_empty() and coconuts.size > 1 {
-    fail mistake("Peel stamps off one coconut at a time, or name just the stamps.")
-  }
+  if not stamps.is_empty() and coconuts.size > 1 { fail Mistake.peel_names_several_coconuts }
 
   for stamp in stamps {
     piece = board.pieces[stamp]
-    holder = piece.holder() else fail mistake("The {piece.stamp.name()} is already in the drawer.")
+    holder = piece.holder() else fail Mistake.stamp_in_drawer(piece.stamp)
     if not coconuts.is_empty() and not coconuts.has(holder) {
-      fail mistake("The {piece.stamp.name()} is on {view.letter(holder)}.")
+      fail Mistake.stamp_elsewhere(piece.stamp, holder)
     }
   }
 
@@ -186,6 +180,6 @@ fn parse_peel(words: [Str], board: Board) -> Command {
     stamps = coconuts.flat_map(coconut => board.stamps_on(coconut))
   }
 
-  if stamps.is_empty() { fail mistake("There's nothing there to peel.") }
+  if stamps.is_empty() { fail Mistake.nothing_to_peel }
   :peel(stamps)
 }

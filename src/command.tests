@@ -1,17 +1,23 @@
+import ./complaint { Complaint }
 import ./sample
 
 const readme: Str = embed "../README.md"
 const source: Str = embed "command.stet"
 
 // The 8c and 12c are on A, and the 19c is on B.
-fn parsed(line: Str) -> Command {
+fn board_in_play() -> Board {
   var board = sample.board()
   expect board.stick(0, [1, 2]) and board.stick(1, [4])
-  parse(line, board)
+  board
 }
 
+fn parsed(line: Str) -> Command { parse(line, board_in_play()) }
+
 fn complaint(line: Str) -> Text {
-  _ = parsed(line) catch e { return e.message }
+  _ = parsed(line) catch mistake {
+    return Complaint(:mistyped(mistake), [], board_in_play()).message
+  }
+
   "none"
 }
 
@@ -117,7 +123,7 @@ test "peeling takes stamps, coconuts or all" {
   expect parsed("peel 8 off A") == :peel([1])
   expect parsed("p a") == :peel([1, 2])
   expect parsed("peel all") == :peel([1, 2, 4])
-  expect parse("peel all", sample.board()) fails Mistake { .. }
+  expect parse("peel all", sample.board()) fails :nothing_to_peel
 }
 
 test "a peel that names a stamp can name only one coconut" {

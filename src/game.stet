@@ -2,17 +2,25 @@
 part proofs/game
 
 import ./board { Board, is_same_puzzle, shows_room }
-import ./command { Command, Mistake }
+import ./command { Mistake }
 import ./deal { Deal }
 import ./dealer { Level, Number }
 import ./help
 import ./hints
 import ./notebook { Notebook, Settled, first_missing, has_noted_hint, has_noted_move, has_revealed }
 import ./notebook_view
+import ./postage { Area }
 import ./reply { CommandOutcome }
 import ./solver { Way, agrees, is_way }
 import ./view
 import ./wording
+
+// Why a command isn't obeyed. complaint.stet has what the player is told.
+pub type Refusal =
+  | mistyped(Mistake)
+  // The sizes are of all the stamps that the coconut would have had.
+  | no_room(coconut: Size, sizes: List<Area>, patches: List<Area>)
+  | already_posted
 
 pub type Game {
   pub readonly level: Level,
@@ -44,7 +52,7 @@ pub fn Game.screen(self) -> Text {
 pub fn Game.opening(self) -> Text { "{@screen()}\n{wording.how_to_start(@board)}" }
 
 // Carries out one command.
-pub fn Game.obey(edit self, typed: Str) -> CommandOutcome fails Mistake {
+pub fn Game.obey(edit self, typed: Str) -> CommandOutcome fails Refusal {
   claim if fails { identical(self, old self) and is_refused(old self, typed) }
   claim if succeeds { has_obeyed(self, old self, typed) }
   claim if succeeds { (result is :quit) == is_quit(old self, typed) }
@@ -52,7 +60,8 @@ pub fn Game.obey(edit self, typed: Str) -> CommandOutcome fails Mistake {
     result is :tell(text) and is_the_hint(text, old self)
   }
 
-  match command.parse(typed, @board) {
+  asked = command.parse(typed, @board) catch mistake { fail Refusal.mistyped(mistake) }
+  match asked {
     :stick(coconut, stamps) => @stick(coconut, stamps)
     :peel(stamps) => @peel(stamps)
     :new(level, number) => {
@@ -69,10 +78,7 @@ pub fn Game.obey(edit self, typed: Str) -> CommandOutcome fails Mistake {
 }
 
 fn Game.refuse_if_posted(self) {
-  if @board.is_finished() {
-    message = "These coconuts are already in the post. Type new for more."
-    fail Mistake { message, kind: :already_posted }
-  }
+  if @board.is_finished() { fail Refusal.already_posted }
 }
 
 fn Game.stick(edit self, coconut: Size, stamps: [Size]) -> CommandOutcome {
@@ -86,20 +92,16 @@ fn Game.stick(edit self, coconut: Size, stamps: [Size]) -> CommandOutcome {
   before = copy @board
 
   // allow(slow-guard): a move names only a few stamps.
-  if not @board.stick(coconut, stamps) {
-    fail Mistake { message: no_room(before, coconut, stamps) }
-  }
+  if not @board.stick(coconut, stamps) { fail no_room(before, coconut, stamps) }
 
   finds = @notebook.note_accepted(@board)
   @show_progress(wording.origins(before, coconut, stamps) + wording.effects(before, @board, finds))
 }
 
-fn no_room(board: Board, coconut: Size, stamps: [Size]) -> Text {
+fn no_room(board: Board, coconut: Size, stamps: [Size]) -> Refusal {
   load = board.stamps().filter(i => stamps.has(i) or board.pieces[i].holder() == coconut)
-  sizes = load.map(stamp => "{board.pieces[stamp].stamp.size}").join(", ")
-  patches = board.coconuts[coconut].patches.map(patch => "{patch}").join(", ")
-  noun = if load.size == 1 { "a stamp" } else { "stamps" }
-  "No room on {view.letter(coconut)}: {noun} of size {sizes} won't fit patches of {patches}."
+  sizes = load.map(stamp => board.pieces[stamp].stamp.size)
+  :no_room(coconut, sizes, board.coconuts[coconut].patches)
 }
 
 fn Game.peel(edit self, stamps: [Size]) -> CommandOutcome {

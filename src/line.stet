@@ -1,19 +1,20 @@
 // Runs a line that the player typed: all of its commands, or if one is refused, none.
 part proofs/line
 
-import ./command { Mistake }
+import ./command
+import ./complaint { Complaint }
 import ./game { Game, has_obeyed, is_quit, is_refused, is_the_hint }
 import ./reply { CommandOutcome, LineReply }
 
 // Carries out a line's commands from left to right. If one is refused, the whole line is.
-pub fn respond(edit game: Game, line: Str) -> LineReply fails Mistake {
+pub fn respond(edit game: Game, line: Str) -> LineReply fails Complaint {
   spec before = old game
 
   // A line that's refused changes nothing, however many of its commands came first.
   claim if fails { identical(game, before) }
 
   // Its reply begins by saying so, unless the game that's left refuses the line's first command.
-  claim if line.has(';') and fails Mistake(complaint) {
+  claim if line.has(';') and fails Complaint(complaint) {
     is_honest(complaint, game, command.split(line))
   }
 
@@ -41,33 +42,32 @@ pub fn respond(edit game: Game, line: Str) -> LineReply fails Mistake {
 
   // A lone command needs no copy of the game to go back to, and most take less time than one.
   if not line.has(';') {
-    return match take game.obey(line) {
+    outcome = game.obey(line) catch refusal { fail Complaint(refusal, [], game.board) }
+    return match take outcome {
       :tell(text) => :play_on(text)
-      outcome => reply.write([outcome], () => game.screen())
+      other => reply.write([other], () => game.screen())
     }
   }
 
   obey_all(edit game, command.split(line))
 }
 
-fn obey_all(edit game: Game, parts: [Str]) -> LineReply fails Mistake {
+fn obey_all(edit game: Game, parts: [Str]) -> LineReply fails Complaint {
   claim if succeeds { has_run(game, old game, parts, result is :quit(_)) }
   claim if fails {
     identical(game, old game) and meets_a_refusal(old game, parts)
   }
 
-  claim if fails Mistake(complaint) { is_honest(complaint, game, parts) }
+  claim if fails Complaint(complaint) { is_honest(complaint, game, parts) }
 
   saved = copy game
-  var outcomes = List<CommandOutcome>(), has_been_open = false
+  var outcomes = List<CommandOutcome>()
   for at, typed in parts {
     invariant has_obeyed_all(game, old game, parts[..at])
 
-    has_been_open = has_been_open or not game.board.is_finished()
-    outcome = game.obey(typed) catch mistake {
+    outcome = game.obey(typed) catch refusal {
       game = saved
-      if at == 0 { fail mistake }
-      fail Mistake { message: taken_back(mistake.for_board(game.board), at + 1, has_been_open) }
+      fail Complaint(refusal, outcomes, game.board)
     }
 
     is_last = outcome is :quit
@@ -76,17 +76,4 @@ fn obey_all(edit game: Game, parts: [Str]) -> LineReply fails Mistake {
   }
 
   reply.write(outcomes, () => game.screen())
-}
-
-// The reply when a line's later command is refused, whose complaint is about a game that's been
-// taken back. If a deal has been open during the line and is now posted, the line finished it.
-fn taken_back(mistake: Mistake, number: Int, has_been_open: Bool) -> Text {
-  why = if mistake.kind is :already_posted and has_been_open {
-    "The deal would be finished before command {number}.\n"
-      + "To finish it, type the line again and stop before that command."
-  } else {
-    "At command {number}, you would have been told:\n{mistake.message}"
-  }
-
-  "Nothing on that line was done. {why}"
 }

@@ -1,5 +1,5 @@
 // Compares a line of several commands with the same commands on separate lines.
-import ./command { Mistake }
+import ./complaint { Complaint }
 import ./dealer { Level }
 import ./game { Game, sample_game }
 import ./line { respond }
@@ -54,9 +54,9 @@ fn compare_with_separate_lines(start: Game, parts: [RandomCommand]) {
     }
 
     var together = copy start
-    alone = respond(edit apart, typed) catch mistake {
-      expect respond(edit together, "{line}{typed}; hint; quit") fails Mistake(complaint)
-        and complaint.message == refusal(replies, mistake.message, has_moved)
+    alone = respond(edit apart, typed) catch refused {
+      expect respond(edit together, "{line}{typed}; hint; quit") fails Complaint(complaint)
+        and complaint.message == refusal(replies, refused.message, has_moved)
       expect together == start
       continue
     }

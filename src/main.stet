@@ -20,8 +20,8 @@ fn play(take game: Game) {
   Console.print("Stamps on a Coconut\n\n{help.rules}\n{game.opening()}")
   var input = io.stdin()
   while input.read_line() is some(line) {
-    reply = respond(edit game, line.utf8_lossy()) catch mistake {
-      LineReply.play_on(mistake.message)
+    reply = respond(edit game, line.utf8_lossy()) catch complaint {
+      LineReply.play_on(complaint.message)
     }
 
     match reply {

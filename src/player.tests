@@ -5,7 +5,7 @@ import ./line { respond }
 
 // The clerk's whole reply to a line, whether or not it's refused.
 pub fn say(edit game: Game, line: Str) -> Text {
-  reply = respond(edit game, line) catch mistake { return mistake.message }
+  reply = respond(edit game, line) catch complaint { return complaint.message }
   match reply {
     :play_on(text) => text
     :quit(some(last_words)) => "{last_words}\n(the game ends)"

@@ -29,7 +29,7 @@ spec fn meets_a_refusal(before: Game, parts: [Str]) -> Bool {
 }
 
 // Whether a complaint says that nothing was done, or else this game refuses the first command.
-spec fn is_honest(complaint: Mistake, game: Game, parts: [Str]) -> Bool {
+spec fn is_honest(complaint: Complaint, game: Game, parts: [Str]) -> Bool {
   complaint.message.starts_with("Nothing on that line was done.")
     or (parts.first() is some(first) and is_refused(game, first))
 }
