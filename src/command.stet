@@ -114,28 +114,45 @@ fn parse_reveal(words: [Str], board: Board) -> Command {
   fail Mistake.bad_reveal
 }
 
-fn parse_stick(words: [Str], board: Board) -> Command {
+// What a move's words name, each once, in the order that they first came up.
+type Named { coconuts: List<Size>, stamps: List<Size> }
+
+// The first word that's wrong is the one that's refused.
+fn parse_targets(words: [Str], board: Board, may_repeat_a_stamp: Bool) -> Named {
   var coconuts = List<Size>(), stamps = List<Size>()
-  for word in words {
+  for at, word in words {
+    invariant if names_a_stamp(words[..at], board) { not stamps.is_empty() }
+    invariant every earlier in words[..at] {
+      if parse_target(earlier, board) returns :coconut(named) { coconuts.has(named) }
+    }
+
     match parse_target(word, board) {
-      :coconut(coconut) => coconuts.push(coconut)
-      :stamp(stamp) if stamps.has(stamp) => {
-        fail Mistake.stamp_named_twice(board.pieces[stamp].stamp)
+      :coconut(coconut) => coconuts.push_unique(coconut)
+      :stamp(stamp) if not stamps.has(stamp) => stamps.push(stamp)
+      :stamp(stamp) => {
+        if not may_repeat_a_stamp { fail Mistake.stamp_named_twice(board.pieces[stamp].stamp) }
       }
-      :stamp(stamp) => stamps.push(stamp)
     }
   }
 
-  if coconuts.size != 1 or stamps.is_empty() { fail Mistake.bad_stick }
-
-  :stick(coconuts[0], stamps)
+  Named { coconuts, stamps }
 }
 
 spec fn names_a_stamp(words: [Str], board: Board) -> Bool {
   any word in words { parse_target(word, board) returns :stamp(_) }
 }
 
-// Peels the stamps that are named, or everything from the coconuts if no stamp is.
+fn parse_stick(words: [Str], board: Board) -> Command {
+  named = parse_targets(words, board, may_repeat_a_stamp: false)
+
+  // Words are counted, so that naming the same coconut twice is a mistake too.
+  coconut_words = words.size - named.stamps.size
+  if coconut_words != 1 or named.stamps.is_empty() { fail Mistake.bad_stick }
+
+  :stick(named.coconuts[0], named.stamps)
+}
+
+// Peels the stamps that are named, or whole coconuts if no stamp is.
 fn parse_peel(words: [Str], board: Board) -> Command {
   // If a stamp is named, nothing comes off one coconut when the words name another.
   claim if succeeds and result is :peel(peeled) and names_a_stamp(words, board) {
@@ -147,39 +164,33 @@ fn parse_peel(words: [Str], board: Board) -> Command {
   }
 
   if words.is_empty() { fail Mistake.peel_names_nothing }
-
-  var coconuts = List<Size>(), stamps = List<Size>()
   if words is ["all"] {
-    coconuts = List.filled_by(board.coconuts.size, i => Size(i))
-  } else {
-    for at, word in words {
-      invariant if names_a_stamp(words[..at], board) { not stamps.is_empty() }
-      invariant every earlier in words[..at] {
-        if parse_target(earlier, board) returns :coconut(named) { coconuts.has(named) }
-      }
-
-      match parse_target(word, board) {
-        :coconut(coconut) => _ = coconuts.push_unique(coconut)
-        :stamp(stamp) => _ = stamps.push_unique(stamp)
-      }
-    }
+    return peel_of_coconuts(List.filled_by(board.coconuts.size, i => Size(i)), board)
   }
 
-  // Small words are dropped, so there's no telling which stamp goes with which coconut.
-  if not stamps.is_empty() and coconuts.size > 1 { fail Mistake.peel_names_several_coconuts }
+  named = parse_targets(words, board, may_repeat_a_stamp: true)
+  if named.stamps.is_empty() { return peel_of_coconuts(named.coconuts, board) }
+  peel_of_stamps(named, board)
+}
 
-  for stamp in stamps {
+fn peel_of_coconuts(coconuts: [Size], board: Board) -> Command {
+  stamps = coconuts.flat_map(coconut => board.stamps_on(coconut))
+  if stamps.is_empty() { fail Mistake.nothing_to_peel }
+  :peel(stamps)
+}
+
+// Each stamp has to be stuck on, and if a coconut is named, on that one.
+fn peel_of_stamps(take named: Named, board: Board) -> Command {
+  // Small words are dropped, so there's no telling which stamp goes with which coconut.
+  if named.coconuts.size > 1 { fail Mistake.peel_names_several_coconuts }
+
+  for stamp in named.stamps {
     piece = board.pieces[stamp]
     holder = piece.holder() else fail Mistake.stamp_in_drawer(piece.stamp)
-    if not coconuts.is_empty() and not coconuts.has(holder) {
+    if named.coconuts.first() is some(coconut) and holder != coconut {
       fail Mistake.stamp_elsewhere(piece.stamp, holder)
     }
   }
 
-  if stamps.is_empty() {
-    stamps = coconuts.flat_map(coconut => board.stamps_on(coconut))
-  }
-
-  if stamps.is_empty() { fail Mistake.nothing_to_peel }
-  :peel(stamps)
+  :peel(named.stamps)
 }
