@@ -117,8 +117,8 @@ fn parse_reveal(words: [Str], board: Board) -> Command {
 // What a move's words name, each once, in the order that they first came up.
 type Named { coconuts: List<Size>, stamps: List<Size> }
 
-// The first word that's wrong is the one that's refused.
-fn parse_targets(words: [Str], board: Board, may_repeat_a_stamp: Bool) -> Named {
+// The first word that's wrong is the one that's refused. Without `inline`, a huge peel is slower.
+inline fn parse_targets(words: [Str], board: Board, may_repeat_a_stamp: Bool) -> Named {
   var coconuts = List<Size>(), stamps = List<Size>()
   for at, word in words {
     invariant if names_a_stamp(words[..at], board) { not stamps.is_empty() }
@@ -128,10 +128,10 @@ fn parse_targets(words: [Str], board: Board, may_repeat_a_stamp: Bool) -> Named 
 
     match parse_target(word, board) {
       :coconut(coconut) => coconuts.push_unique(coconut)
-      :stamp(stamp) if not stamps.has(stamp) => stamps.push(stamp)
-      :stamp(stamp) => {
-        if not may_repeat_a_stamp { fail Mistake.stamp_named_twice(board.pieces[stamp].stamp) }
+      :stamp(stamp) if not may_repeat_a_stamp and stamps.has(stamp) => {
+        fail Mistake.stamp_named_twice(board.pieces[stamp].stamp)
       }
+      :stamp(stamp) => stamps.push_unique(stamp)
     }
   }
 

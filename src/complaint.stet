@@ -38,14 +38,22 @@ fn explain(refusal: Refusal, board: Board) -> Text {
     :mistyped(mistake) => explain_mistake(mistake, board)
     :no_room(coconut, sizes, patches) => {
       noun = if sizes.size == 1 { "a stamp" } else { "stamps" }
-      "No room on {view.letter(coconut)}: {noun} of size {list(sizes)}"
-        + " won't fit patches of {list(patches)}."
+      letter = view.letter(coconut)
+      "No room on {letter}: {noun} of size {list(sizes)} won't fit patches of {list(patches)}."
     }
     :already_posted => "These coconuts are already in the post. Type new for more."
   }
 }
 
-fn list(areas: [Area]) -> Text { areas.map(area => "{area}").join(", ") }
+fn list(areas: [Area]) -> Text {
+  var text = ""
+  for area in areas {
+    if not text.is_empty() { text.add(", ") }
+    text.add_int(area)
+  }
+
+  text
+}
 
 fn explain_mistake(mistake: Mistake, board: Board) -> Text {
   match mistake {
