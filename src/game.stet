@@ -88,6 +88,8 @@ fn Game.stick(edit self, coconut: Size, stamps: [Size]) -> CommandOutcome {
     not (old self).board.is_finished() and has_moved(self, old self, stamps, coconut)
   }
 
+  claim if succeeds { result is :show(_, _) }
+
   @refuse_if_posted()
   before = copy @board
 
@@ -108,6 +110,7 @@ fn Game.peel(edit self, stamps: [Size]) -> CommandOutcome {
   claim if fails { identical(self, old self) }
   claim fails == (old self).board.is_finished()
   claim if succeeds { has_moved(self, old self, stamps, none) }
+  claim if succeeds { result is :show(_, _) }
 
   @refuse_if_posted()
   before = copy @board

@@ -64,6 +64,7 @@ fn obey_all(edit game: Game, parts: [Str]) -> LineReply fails Complaint {
   var outcomes = List<CommandOutcome>()
   for at, typed in parts {
     invariant has_obeyed_all(game, old game, parts[..at])
+    invariant outcomes.size == at and every earlier in outcomes { earlier is not :quit }
 
     outcome = game.obey(typed) catch refusal {
       game = saved

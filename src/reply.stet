@@ -18,6 +18,8 @@ fn CommandOutcome.shows_board(self) -> Bool { self is :show(_, _) | :new_deal(_)
 // If any command shows the board, it's drawn once: below what was said about earlier deals, and
 // above the rest. A count is left out if a later command shows the board.
 pub fn write(outcomes: [CommandOutcome], draw_board: fn() -> Text) -> LineReply {
+  claim (result is :quit(_)) == any outcome in outcomes { outcome is :quit }
+
   last_shown = outcomes.find_last_where(outcome => outcome.shows_board())
   board: Text? = if last_shown is none { none } else { draw_board() }
   deal_start = outcomes.find_last_where(outcome => outcome is :new_deal(_)) else 0
