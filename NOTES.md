@@ -26,16 +26,12 @@
 These are the ones that neither SPEC.md nor README.md gives.
 
 ### Deals
-- A coconut needs the stamps that it carries in the deal's one answer.
 - Every deal has dead ends, which are ways to pay for one coconut that leave the rest impossible: at
   least 1 on easy, 3 on normal and 7 on hard.
 - A deal's number is from 0 to 2^63 - 1.
 - `new` drops the deal without asking, and keeps the level unless it's given one. Nothing is saved.
 
 ### Moves and hints
-- A stamp never lies across two patches. The game shifts a coconut's other stamps if that makes
-  room.
-- Sticking a stamp that's on another coconut moves it, and the game says so.
 - A peel that names stamps and a coconut takes off just those stamps, and is refused unless they're
   all on it. If it also names a different coconut, it gets `Peel stamps off one coconut at a time,
   or name just the stamps.`, even after the finish. Only a complaint about an unknown word, coconut

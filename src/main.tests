@@ -68,28 +68,46 @@ test "with no options, each run draws its own normal deal, and so does each new"
   })
 }
 
-test "the README's example ends as the README shows" with scenarios {
-  expect readme.contains("tmp/main --level easy --deal 3 ")
-  (_, some(rest)) = readme.cut_text("type `A 8`, `B 10 26` and `hint`:\n")
-    else panic("the README says what to type")
-  (example, _) = rest.cut_text("\nEach dotted row")
-  shown = example.replace("\n    ", "\n")
-  expect shown.starts_with("\nRATES") and shown.ends_with("A needs it.\n")
+// The part of the README under this heading.
+fn readme_section(heading: Str) -> Text {
+  (_, some(rest)) = readme.cut_text("\n## {heading}\n") else panic("the README has {heading}")
+  rest.cut_text("\n## ").0
+}
+
+// The parts of a text that stand between pairs of this mark.
+fn enclosed(text: Str, mark: Str) -> List<Text> {
+  parts = text.split_text(mark).list()
+  List.filled_by(parts.size / 2, i => Text(parts[2 * i + 1]))
+}
+
+test "the README's deal runs as shown, line by line, to its finish" with scenarios {
+  blocks = enclosed(readme_section("Playing a deal"), "```\n")
+  arguments = blocks[0].trim().strip_prefix("stet build\ntmp/main ")
+    else panic("the README says how to start")
 
   with_game(() => {
-    played = run_command("--level easy --deal 3", input: "A 8\nB 10 26\nhint\n")
-    expect played.exit_code == 0 and played.stdout.ends_with(shown)
+    var typed = "", shown = copy blocks[1]
+    expect run_command(arguments).stdout == shown
+    for block in blocks[2..] {
+      (line, some(said)) = block.cut('\n') else panic("each line has a reply")
+      typed.add("{line.trim_prefix("> ")}\n")
+      shown.add(said)
+      played = run_command(arguments, input: typed)
+      expect played.exit_code == 0 and played.stdout == shown
+    }
+
+    expect shown.contains("still to find") and shown.contains("Thump!")
   })
 }
 
-test "the README's notebook is the one that its example leads to" with scenarios {
-  (_, some(rest)) = readme.cut_text("Type `A 14 26` and `notes` after the example above:\n")
-    else panic("the README says what to type")
-  shown = rest.cut_text("\nA stamp is settled").0.replace("\n    ", "\n")
-  expect shown.starts_with("\nA: 0 still to find")
-
-  with_game(() => {
-    played = run_command("--level easy --deal 3", input: "A 8\nB 10 26\nhint\nA 14 26\nnotes\n")
-    expect played.exit_code == 0 and played.stdout.ends_with(shown)
-  })
+test "the README's examples of commands and of peels are obeyed" {
+  paragraphs = readme_section("Commands").split_text("\n\n").map(text => Text(text))
+  start = each("| Type | To |", "A peel that names a stamp")
+  paragraph =
+    paragraphs.first_where(text => text.starts_with(start)) else panic("the README has {start}")
+  for example in enclosed(paragraph, "`") {
+    var game = Game(:easy, 3)
+    _ = respond(edit game, "A 8; B 10 26")
+    expect respond(edit game, example) succeeds
+  }
 }
