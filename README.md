@@ -294,3 +294,32 @@ the deal, and it's proved that no deal skips that check.
 - The deal on this page runs as shown, and its other examples of commands are obeyed. The table of
   short forms and other words is right, and leaves none out.
 - The game exits with the codes that NOTES.md gives.
+
+## Finding your way in the code
+A line goes through these modules in src/, in this order. The longer spec functions and proofs are
+in src/proofs/.
+
+| Module | Its job |
+|-|-|
+| line.stet | It runs a line's commands, and takes them all back if one is refused. |
+| command.stet | It reads one command, or fails with a `Mistake`. |
+| game.stet | It obeys one command and gives a `CommandOutcome`, or fails with a `Refusal`. |
+| wording.stet, help.stet, view.stet, notebook_view.stet | They supply the words and the pictures. |
+| reply.stet | It puts the outcomes together as one `LineReply`. |
+| complaint.stet | If the line was refused, it words the `Refusal` as a `Complaint` instead. |
+
+The puzzle itself is in postage, board, solver, deal, dealer, hints and notebook. A test belongs
+beside the module that it's about, or if it plays a game, under its subject:
+
+| Subject | Worked games, and rules to hold | Compared with a slow model |
+|-|-|-|
+| Sticking and peeling | moves.tests | |
+| Hints | hints.tests | |
+| The notebook, `notes` and `reveal` | notebook.tests | notebook_model.tests |
+| The finish, `new`, `look` and `help` | game.tests | |
+| Semicolons and `quit` | line.tests | line_model.tests |
+| Refused lines, and examples of a move | complaint.tests | line_model.tests |
+| Options, exit codes and this page's examples | main.tests | |
+
+Those tests play through player.tests, and get random commands from random_commands.tests.
+test/play.py tries the built program, with its own solver and with huge input.
