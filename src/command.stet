@@ -1,4 +1,5 @@
-// Reads what the player types.
+// Reads what the player types. Keep every word that it knows in this file, where a test looks for
+// them to check the README's table.
 import ./board { Board }
 import ./dealer { Level, Number }
 import ./postage { Stamp }

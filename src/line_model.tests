@@ -1,4 +1,5 @@
-// Compares a line of several commands with the same commands on separate lines.
+// Compares a line of several commands with the same commands on separate lines, by the rules in
+// README.md and NOTES.md.
 import ./complaint { Complaint }
 import ./dealer { Level }
 import ./game { Game, sample_game }
@@ -6,7 +7,7 @@ import ./line { respond }
 import ./player { say }
 import ./random_commands { RandomCommand, RandomMove, scramble, spell }
 
-// Cuts up the replies to separate lines, and puts them together by the rules in NOTES.md.
+// Cuts up the replies to separate lines, and puts them together by the written rules.
 fn merged(replies: [Text]) -> Text {
   var above = "", board = "", lines = List<Str>()
   for said in replies {
@@ -28,7 +29,7 @@ fn merged(replies: [Text]) -> Text {
   above + board + lines.join("\n")
 }
 
-// The reply to a line whose command is refused, by the rules in NOTES.md. It's given the replies to
+// The reply to a line whose command is refused, by the written rules. It's given the replies to
 // the commands before that one, and the complaint that it gets on a line of its own.
 fn refusal(replies: [Text], complaint: Str, has_moved: Bool) -> Text {
   if replies.is_empty() { return complaint }

@@ -1,5 +1,5 @@
-// A slow notebook, from the rules in NOTES.md, to compare the game with. It shares none of the
-// game's code, and names stamps by their values.
+// A slow notebook, from the rules in README.md and NOTES.md, to compare the game with. It shares
+// none of the game's code, and names stamps by their values.
 import ./board { Board }
 import ./dealer { Level }
 import ./game { Game }
